@@ -1,0 +1,35 @@
+const example: [u8] = embed "../examples/orchard.json"
+
+// Why the example is refused once `from` is replaced by `to`.
+fn refusal(from: Str, to: Str) -> Text {
+  _ = Orchard.parse(example.replace(from, to)) catch e { return "{e}" }
+  "accepted"
+}
+
+test "the example is read exactly" {
+  orchard = Orchard.parse(example)
+  expect orchard.weeks() == 10 and orchard.blocks.size == 7 and orchard.plans.size == 2
+  expect orchard.terms.hourly_wage.units == 1950
+  expect orchard.pickers.starting_pace() == 450 and orchard.pickers.daily_gain() == 45
+}
+
+test "a mistake is refused with its place and its reason" {
+  expect refusal(`"beds": 36`, `"beds": -1`) == `"beds": must be 0 to 5000`
+  expect refusal(`"spell_percent"`, `"spel_percent"`)
+    == `"weather": line 6: spel_percent isn't allowed here. Did you mean spell_percent?`
+  expect refusal("[12,", "[101,") == `"weather.rain_percent_by_week[0]": must be 0 to 100`
+  expect refusal("19.50", "19.505")
+    == `"terms.hourly_wage": must have at most 2 digits after the point`
+  expect refusal("0.45", "0.95") == `"pickers": starting_bins_per_hour is above full_bins_per_hour`
+  expect refusal("2027-09-10", "2027-08-10") == `"blocks[0]": ripe_until is before ripe_from`
+  expect refusal("[10, 20,", "[20,")
+    == `each plan needs one crew size for each week in rain_percent_by_week`
+}
+
+test "a damaged file is read or refused, without a panic" (position: u16, new_byte: u8?) {
+  var source = copy example
+  at = Int(position) % source.size
+  if new_byte is some(byte) { source[at] = byte } else { source.truncate(at) }
+  orchard = Orchard.parse(source) catch _ { return }
+  expect orchard.plans.all(plan => plan.crew.size == orchard.weeks())
+}
