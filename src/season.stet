@@ -1,0 +1,78 @@
+// One season's luck: when it rains, when each block is ripe, and who quits. None of it depends on
+// the hiring plan, so every plan is judged on the very same seasons.
+import random
+import time
+import ./orchard { Block, Orchard, Percent, Weather, max_crew }
+
+// The days on which a block can be picked, including both ends. Day 0 is the orchard's first day.
+pub data Window { first: Int, last: Int }
+
+pub data Season {
+  is_rainy: List<Bool>,   // by day
+  windows: List<Window>,  // by block
+  turnover_key: u32,
+}
+
+// Draws the season with this number. It's the same however many others are drawn.
+pub fn Season.draw(orchard: Orchard, seed: Int, number: Size) -> Season {
+  var rng = random.stream(seed, number)
+  turnover_key = u32.wrap(rng.next())
+  year_shift = draw_shift(edit rng, orchard.weather.shift_days)
+  is_rainy = draw_rain(edit rng, orchard.weather)
+  windows = orchard.blocks.map(block => {
+    shift = year_shift + draw_shift(edit rng, block.shift_days)
+    Window {
+      first: time.days_between(orchard.first_day, block.ripe_from) + shift,
+      last: time.days_between(orchard.first_day, block.ripe_until) + shift,
+    }
+  })
+
+  Season { is_rainy, windows, turnover_key }
+}
+
+// Up to `limit` days either way, with small shifts the likeliest.
+fn draw_shift(edit rng: random.Rng, limit: Size) -> Int {
+  rng.between(0, limit) - rng.between(0, limit)
+}
+
+// A spell keeps yesterday's roll and not yesterday's weather, so that it bunches wet days together
+// without changing any week's odds.
+fn draw_rain(edit rng: random.Rng, weather: Weather) -> List<Bool> {
+  var is_rainy = List<Bool>(), roll = draw_percent(edit rng)
+  for rain_percent in weather.rain_percent_by_week {
+    for _ in 0..7 {
+      if draw_percent(edit rng) >= weather.spell_percent { roll = draw_percent(edit rng) }
+      is_rainy.push(roll < rain_percent)
+    }
+  }
+
+  is_rainy
+}
+
+// From 0.0 to 99.9.
+fn draw_percent(edit rng: random.Rng) -> Percent { Percent.units(rng.below(1000)) }
+
+// The block with the lowest of these is the most urgent: the one that spoils first, then the one
+// whose bins are worth most, and then the one that's listed first.
+pub fn Season.urgency(self, blocks: [Block], at: Int) -> (Int, Int, Int) {
+  (@windows[at].last, -blocks[at].bin_value.units, at)
+}
+
+const quit_bits = 24
+
+// A chance of quitting, in the form that `quits` takes.
+pub fn quit_threshold(chance: Percent) -> u32 { u32((chance.units << quit_bits) / 1000) }
+
+// Whether whoever holds this job leaves at the end of this week. It's a hash and not a generator,
+// so that the answer is the same in a crew of any size, and a lane can work it out by itself.
+pub inline fn quits(turnover_key: u32, week: Size, job: Size, threshold: u32) -> Bool {
+  scramble(turnover_key ^ scramble(u32.wrap(week *% max_crew +% job))) >> (32 - quit_bits)
+    < threshold
+}
+
+// MurmurHash3's finalizer.
+inline fn scramble(input: u32) -> u32 {
+  once = (input ^ (input >> 16)) *% 0x85eb_ca6b
+  twice = (once ^ (once >> 13)) *% 0xc2b2_ae35
+  twice ^ (twice >> 16)
+}
