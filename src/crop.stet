@@ -1,0 +1,91 @@
+// The fruit in a plain run: what a day's picking and a night's spoiling do to each block.
+import ./orchard { Bins, full_bin }
+import ./season { Window }
+
+// Where a block's bins are.
+pub data Tally { picked: Size = 0, spoiled: Size = 0, on_tree: Size = 0 }
+
+// One block's crop in one season.
+pub type Crop { pub readonly bins: Bins, pub readonly window: Window, pub readonly tally: Tally }
+  // Every bin is counted once.
+  claim @tally.picked + @tally.spoiled + @tally.on_tree == @bins
+
+pub fn Crop.new(bins: Bins, window: Window) -> Crop {
+  Crop { bins, window, tally: Tally { on_tree: bins } }
+}
+
+fn Crop.has_ripe_fruit(self, day: Int) -> Bool {
+  @window.first <= day <= @window.last and @tally.on_tree > 0
+}
+
+// Spoils what's left on the tree, if the window has closed by the end of this day.
+pub fn Crop.end_day(edit self, day: Int) {
+  claim @bins == old @bins and @window == old @window and @tally.picked == old @tally.picked
+  claim if day < @window.last { @tally == old @tally } else { @tally.on_tree == 0 }
+
+  if day >= @window.last {
+    @tally = Tally { picked: @tally.picked, spoiled: @tally.spoiled + @tally.on_tree }
+  }
+}
+
+// All that picking on this day may do to a block: take bins off the tree while they're ripe.
+spec fn only_picks_ripe(before: Crop, after: Crop, day: Int) -> Bool {
+  after.bins == before.bins
+    and after.window == before.window
+    and after.tally.spoiled == before.tally.spoiled
+    and after.tally.picked >= before.tally.picked
+    and (before.window.first <= day <= before.window.last or after.tally == before.tally)
+}
+
+// Picks up to `bins` ripe bins. The crops are in order, with the most urgent first.
+fn pick(edit crops: [Crop], day: Int, bins: Size) {
+  claim every at in 0..crops.size { only_picks_ripe((old crops)[at], crops[at], day) }
+
+  // A block is touched only when no block before it has ripe fruit left.
+  claim every at in 0..crops.size {
+    every earlier in 0..at {
+      if crops[earlier].has_ripe_fruit(day) { crops[at] == (old crops)[at] }
+    }
+  }
+
+  var wanted = bins
+  for done, edit crop in crops {
+    invariant every at in 0..done { wanted == 0 or not crops[at].has_ripe_fruit(day) }
+
+    if not crop.has_ripe_fruit(day) { continue }
+    taken = min(wanted, crop.tally.on_tree)
+    crop.tally = Tally {
+      ..crop.tally,
+      picked: crop.tally.picked + taken,
+      on_tree: crop.tally.on_tree - taken,
+    }
+
+    wanted -= taken
+  }
+}
+
+// What the crew has to work with on one day.
+pub data Workday { day: Int, is_rainy: Bool, hours: Size, pace: Size }
+
+// Picks hour by hour until the day or the ripe fruit runs out, and returns how many hours were
+// begun. `part_bin` is the work on a bin that isn't full yet, which is kept for the next day.
+pub fn pick_for_day(edit crops: [Crop], edit part_bin: Size, today: Workday) -> Size {
+  // Nothing is picked during rain, or before it's ripe.
+  claim if today.is_rainy { crops == old crops and result == 0 }
+  claim every at in 0..crops.size { only_picks_ripe((old crops)[at], crops[at], today.day) }
+  claim result <= today.hours
+
+  if today.is_rainy or today.pace == 0 { return 0 }
+
+  var hours: Size = 0
+  while crops.any(crop => crop.has_ripe_fruit(today.day)) {
+    if hours == today.hours { return hours }
+    work = part_bin + today.pace
+    pick(edit crops, today.day, work / full_bin)
+    part_bin = work % full_bin
+    hours += 1
+  }
+
+  part_bin = 0  // With the fruit gone, the rest of the last hour filled nothing.
+  hours
+}
