@@ -52,10 +52,12 @@ fn draw_rain(edit rng: random.Rng, weather: Weather) -> List<Bool> {
 // From 0.0 to 99.9.
 fn draw_percent(edit rng: random.Rng) -> Percent { Percent.units(rng.below(1000)) }
 
-// The block with the lowest of these is the most urgent: the one that spoils first, then the one
-// whose bins are worth most, and then the one that's listed first.
-pub fn Season.urgency(self, blocks: [Block], at: Int) -> (Int, Int, Int) {
-  (@windows[at].last, -blocks[at].bin_value.units, at)
+// The blocks' positions, with the most urgent first. That's the block that spoils first, then the
+// one whose bins are worth most, and then the one that's listed first.
+pub fn Season.blocks_by_urgency(self, blocks: [Block]) -> List<Int> {
+  List
+    .filled_by(blocks.size, at => at)
+    .sorted_by(at => (@windows[at].last, -blocks[at].bin_value.units))
 }
 
 const quit_bits = 24
