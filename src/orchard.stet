@@ -76,6 +76,8 @@ pub data Block {
 // A hiring plan: how many jobs there are in each week.
 pub data Plan { name: Text, crew: List<Headcount> }
 
+pub fn Plan.beds_needed(self) -> Int { @crew.max() else 0 }
+
 pub fn Orchard.parse(source: [u8]) -> Orchard { json.decode_strict<Orchard>(source) }
 
 pub fn Orchard.weeks(self) -> Size { @weather.rain_percent_by_week.size }

@@ -1,0 +1,58 @@
+// Compares the plans, and chooses one.
+import ./orchard { Plan }
+import ./simulator { Simulator }
+import ./summary { Summary }
+
+pub type Advice {
+  pub readonly summaries: List<Summary>,
+  pub readonly recommended: Size?,  // none if no plan fits the beds
+}
+
+pub fn advise(simulator: Simulator, plans: [Plan]) -> Advice {
+  // Everyone in the recommended plan has a bed, in every week.
+  claim if result.recommended is some(at) {
+    every headcount in result.summaries[at].plan.crew { headcount <= simulator.orchard.beds }
+  }
+
+  summaries = plans.map(plan => Summary(simulator.orchard, plan, simulator.outcomes(plan.crew)))
+  recommended = choose(summaries.map(it => Merits(it)), simulator.orchard.beds)
+  Advice { summaries, recommended }
+}
+
+// What the choice goes by: the cost in cents, and the hours to count on in tenths.
+type Merits { beds_needed: Int, cost: Int, hours: Int }
+
+fn Merits.new(summary: Summary) -> Merits {
+  Merits {
+    beds_needed: summary.plan.beds_needed(),
+    cost: summary.cost().units,
+    hours: summary.reliable_hours?.units else 0,
+  }
+}
+
+fn choose(plans: [Merits], beds: Int) -> Size? {
+  claim (result is none) == every plan in plans { plan.beds_needed > beds }
+  claim if result is some(at) { at < plans.size and plans[at].beds_needed <= beds }
+
+  // No plan that fits is cheaper, or as cheap with more hours to count on.
+  claim if result is some(at) {
+    every plan in plans {
+      plan.beds_needed > beds
+        or plan.cost > plans[at].cost
+        or (plan.cost == plans[at].cost and plan.hours <= plans[at].hours)
+    }
+  }
+
+  var best: Size? = none
+  for at, plan in plans {
+    if plan.beds_needed > beds { continue }
+    if best is some(leader) and not plan.beats(plans[leader]) { continue }
+    best = at
+  }
+
+  best
+}
+
+fn Merits.beats(self, other: Merits) -> Bool {
+  if @cost == other.cost { @hours > other.hours } else { @cost < other.cost }
+}

@@ -1,0 +1,39 @@
+// The seasons that all plans are judged on, played on every core.
+import parallel
+import ./lanes { Batch, lane_count }
+import ./orchard { Headcount, Orchard }
+import ./outcome { Outcome }
+import ./plain
+import ./season { Season }
+
+pub type SeasonCount = Int where 1 <= it <= 100_000
+
+pub type Simulator { pub readonly orchard: Orchard, seasons: List<Season>, batches: List<Batch> }
+
+pub fn Simulator.new(take orchard: Orchard, seed: Int, count: SeasonCount) -> Simulator {
+  seasons = parallel.filled_by(count, number => Season.draw(orchard, seed, number))
+  batches = parallel.filled_by(count.ceil_div(lane_count), at => {
+    Batch(orchard, seasons[at * lane_count..].first_items(lane_count))
+  })
+
+  Simulator { orchard, seasons, batches }
+}
+
+// How each season ends. The grower is shown these, so each is checked against the plain run, which
+// is the code that's proved.
+pub fn Simulator.outcomes(self, crew: [Headcount]) -> List<Outcome> {
+  by_batch = parallel.filled_by(@batches.size, at => {
+    outcomes = @batches[at].outcomes(@orchard, crew)
+    for lane, in_lane in outcomes {
+      if in_lane != plain.play(@orchard, @seasons[at * lane_count + lane], crew) {
+        panic("a lane and the plain run disagree")
+      }
+    }
+
+    outcomes
+  })
+
+  var all = List<Outcome>()
+  for outcomes in take by_batch { all.append(outcomes) }
+  all
+}
