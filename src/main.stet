@@ -1,11 +1,16 @@
 // The command. It's the only module that reads or prints anything.
 import cli
 import io
+import ./advice { advise }
 import ./orchard { Orchard }
+import ./report
+import ./simulator { SeasonCount, Simulator }
 
 // Simulates many harvests to tell an orchard how many pickers to hire for each week.
 data Options {
-  file: cli.FileOrDash,  // the orchard, as JSON, or - for standard input
+  file: cli.FileOrDash,         // the orchard, as JSON, or - for standard input
+  seasons: SeasonCount = 1000,  // how many seasons to play
+  seed: Int = 1,                // another seed draws other seasons
 }
 
 Options is cli.Cli { file as "ORCHARD" }
@@ -16,7 +21,8 @@ fn main() -> u8 {
     return io.report(2, "crew: {e}")
   }
 
-  io.write_stdout("{orchard.blocks.size} blocks, {orchard.weeks()} weeks\n") catch e {
+  advice = advise(Simulator(orchard, options.seed, options.seasons), orchard.plans)
+  io.write_stdout(report.render(orchard, advice, options.seasons)) catch e {
     return io.report(3, "crew: the output is incomplete: {e}")
   }
 

@@ -11,3 +11,31 @@ test "a file that's missing or wrong is refused" with scenarios {
       == CommandResult { exit_code: 2, stderr: "crew: \"beds\": must be 0 to 5000\n" }
   })
 }
+
+// There's no luck here. A picker fills 40 bins in the first week, and the second is rained off.
+const small_orchard: [u8] = embed "../test/small.json"
+const small_report: [u8] = embed "../test/small.txt"
+
+test "the whole report for an orchard that can be worked out by hand" with scenarios {
+  with_tool(() => {
+    scenarios.write_file("in", small_orchard)
+    expect run_command("in --seasons 3") == CommandResult { stdout: small_report.utf8_lossy() }
+  })
+}
+
+test "a name can't send codes to the terminal" with scenarios {
+  with_tool(() => {
+    scenarios.write_file("in", small_orchard.replace(`"name": "`, `"name": "\u001b[2J`))
+    result = run_command("in --seasons 1")
+    expect result.exit_code == 0 and not result.stdout.bytes.has(0x1b)
+  })
+}
+
+test "there has to be a season to play, on dates that exist" with scenarios {
+  with_tool(() => {
+    scenarios.write_file("in", small_orchard)
+    expect run_command("in --seasons 0").exit_code == 2
+    scenarios.write_file("in", small_orchard.replace("2027-09-06", "9999-12-31"))
+    expect run_command("in").stderr == "crew: \"first_day\": is too near the end of the calendar\n"
+  })
+}

@@ -18,11 +18,14 @@ pub type Percent = Tenths where 0 <= it <= 100
 pub type Thousandths = Decimal(3)
 pub type BinsPerHour = Thousandths where 0 <= it <= 10
 
+pub type StartDate = time.Date
+  where it.plus_days(7 * max_weeks) is not none, "is too near the end of the calendar"
+
 // Picking is measured in thousandths of a bin. A pace is so many of those in an hour.
 pub const full_bin = 1000
 
 pub data Orchard {
-  first_day: time.Date,
+  first_day: StartDate,
   beds: Headcount,
   weather: Weather,
   terms: Terms,

@@ -4,4 +4,5 @@ set -eu
 project=$(dirname "$0")/..
 
 "$PROGRAM" "$project/examples/orchard.json" > out
-grep -q '7 blocks, 10 weeks' out
+grep -q '^extra cabin .* too few beds$' out
+grep -q '^Recommended: last year$' out

@@ -1,0 +1,114 @@
+// Lays the advice out as tables for a terminal.
+import printf
+import unicode
+import ./advice { Advice }
+import ./orchard { Money, Orchard }
+import ./summary { Summary }
+
+pub fn render(orchard: Orchard, advice: Advice, season_count: Int) -> Text {
+  bins = orchard.blocks.sum(block => block.bins).with_noun("bin", "bins")
+  beds = orchard.beds.with_noun("bed", "beds")
+  seasons = season_count.with_noun("season", "seasons")
+  var sections: List<Text> = [
+    "{bins} to pick, with {beds}. Figures are averages over {seasons}.\n",
+    plan_table(orchard, advice),
+    "Nine seasons in ten cost no more than a bad year, and pay at least the sure hours a week.\n",
+    "Jobs in each plan\n" + crew_table(orchard, advice.summaries),
+  ]
+
+  if advice.recommended is some(at) {
+    best = advice.summaries[at]
+    name = printf.replace_control_chars(best.plan.name)
+    sections.push("Recommended: {name}\n" + week_table(orchard, best))
+    sections.push(block_table(orchard, best))
+  } else {
+    sections.push("No plan fits the beds.\n")
+  }
+
+  sections.join("\n")
+}
+
+fn plan_table(orchard: Orchard, advice: Advice) -> Text {
+  var rows: List<List<Text>> = [
+    [
+      "Plan", "Beds", "Bins lost", "Fruit lost", "Wages", "Hiring", "Total", "Bad year",
+      "Sure hours",
+    ],
+  ]
+
+  for at, it in advice.summaries {
+    var row: List<Text> = [it.plan.name, "{it.plan.beds_needed()}", "{it.lost_bins()}"]
+    for amount in [it.lost_fruit, it.wages, it.hiring, it.cost(), it.bad_year_cost] {
+      row.push(whole(amount))
+    }
+
+    row.push(or_dash(it.reliable_hours))
+    if advice.recommended == at { row.push("recommended") }
+    if it.plan.beds_needed() > orchard.beds { row.push("too few beds") }
+    rows.push(row)
+  }
+
+  lay_out(rows)
+}
+
+fn crew_table(orchard: Orchard, summaries: [Summary]) -> Text {
+  var heading: List<Text> = ["Week of"]
+  for it in summaries { heading.push(it.plan.name) }
+
+  var rows: List<List<Text>> = [heading]
+  for week in 0..orchard.weeks() {
+    var row: List<Text> = [week_label(orchard, week)]
+    for it in summaries { row.push("{it.plan.crew[week]}") }
+    rows.push(row)
+  }
+
+  lay_out(rows)
+}
+
+fn week_table(orchard: Orchard, best: Summary) -> Text {
+  var rows: List<List<Text>> = [
+    ["Week of", "Jobs", "Filled", "New hires", "Bins picked", "Hours worked", "Sure hours"],
+  ]
+
+  for at, week in best.weeks {
+    rows.push([
+      week_label(orchard, at),
+      "{best.plan.crew[at]}",
+      "{week.pickers}",
+      "{week.hires}",
+      "{week.bins_picked}",
+      or_dash(week.worked_hours),
+      or_dash(week.reliable_hours),
+    ])
+  }
+
+  lay_out(rows)
+}
+
+fn block_table(orchard: Orchard, best: Summary) -> Text {
+  var rows: List<List<Text>> = [["Block", "Bins", "Picked", "Spoiled", "On the tree"]]
+  for at, block in orchard.blocks {
+    fate = best.blocks[at]
+    rows.push([block.name, "{block.bins}", "{fate.picked}", "{fate.spoiled}", "{fate.on_tree}"])
+  }
+
+  lay_out(rows)
+}
+
+// The first column has names, and the others have figures.
+fn lay_out(rows: [List<Text>]) -> Text {
+  var alignments = List.filled(rows[0].size, unicode.Align.right)
+  alignments[0] = :left
+  unicode.format_table(rows, alignments)
+}
+
+fn week_label(orchard: Orchard, week: Int) -> Text {
+  start = orchard.first_day.plus_days(7 * week) else panic("an Orchard's weeks all have dates")
+  "{start}"
+}
+
+fn whole(amount: Money) -> Text { amount.to_int(:half_up).with_commas() }
+
+fn or_dash<T: Shown>(figure: T?) -> Text {
+  if figure is some(value) { "{value}" } else { "-" }
+}
