@@ -4,7 +4,7 @@
 // wraps. The largest number is a day's work at orchard.stet's limits, which is 1.2 billion.
 import ./crop { Tally }
 import ./orchard { Headcount, Orchard, Pickers, full_bin }
-import ./outcome { Outcome, Week }
+import ./outcome { Bill, Outcome, Week }
 import ./season { Season, quit_threshold, quits }
 
 pub const lane_count = 16
@@ -245,6 +245,31 @@ pub fn Batch.outcomes(self, orchard: Orchard, crew: [Headcount]) -> List<Outcome
 
     Outcome { blocks, weeks: harvest.weeks.map(rows => rows.in_lane(lane)) }
   })
+}
+
+// The sum of those outcomes' bills, without the work of building them.
+pub fn Batch.bill(self, orchard: Orchard, crew: [Headcount]) -> Bill {
+  harvest = @play(orchard, crew)
+  var lost_fruit: i128 = 0, paid_hours = 0, hires = 0
+  for position, rank in @ranks {
+    for lane in 0..@size {
+      value = orchard.blocks[rank.block[lane]].bin_value
+      lost_fruit += Int(harvest.unpicked[position][lane]) * value.units
+    }
+  }
+
+  for rows in harvest.weeks {
+    for lane in 0..@size {
+      paid_hours += Int(rows.pickers[lane]) * rows.paid_hours[lane]
+      hires += rows.hires[lane]
+    }
+  }
+
+  Bill {
+    lost_fruit,
+    wages: i128(paid_hours) * orchard.terms.hourly_wage.units,
+    hiring: i128(hires) * orchard.terms.cost_per_hire.units,
+  }
 }
 
 fn WeekRows.in_lane(self, lane: Int) -> Week {

@@ -7,6 +7,10 @@ fn expect_plain_results(orchard: Orchard, crew: [Headcount], seed: Int, season_c
   expected = seasons.map(season => plain.play(orchard, season, crew))
   batch = Batch(orchard, seasons)
   expect batch.outcomes(orchard, crew) == expected
+
+  var bill = Bill {}
+  for it in expected { bill.add(it.bill(orchard)) }
+  expect batch.bill(orchard, crew) == bill
 }
 
 test "the lanes match the plain run on the example" {

@@ -4,6 +4,7 @@ import io
 import ./advice { advise }
 import ./orchard { Orchard }
 import ./report
+import ./search
 import ./simulator { SeasonCount, Simulator }
 
 // Simulates many harvests to tell an orchard how many pickers to hire for each week.
@@ -21,7 +22,8 @@ fn main() -> u8 {
     return io.report(2, "crew: {e}")
   }
 
-  advice = advise(Simulator(orchard, options.seed, options.seasons), orchard.plans)
+  simulator = Simulator(orchard, options.seed, options.seasons)
+  advice = advise(simulator, orchard.plans + search.propose(simulator))
   io.write_stdout(report.render(orchard, advice, options.seasons)) catch e {
     return io.report(3, "crew: the output is incomplete: {e}")
   }

@@ -2,7 +2,7 @@
 import parallel
 import ./lanes { Batch, lane_count }
 import ./orchard { Headcount, Orchard }
-import ./outcome { Outcome }
+import ./outcome { Bill, Outcome }
 import ./plain
 import ./season { Season }
 
@@ -17,6 +17,13 @@ pub fn Simulator.new(take orchard: Orchard, seed: Int, count: SeasonCount) -> Si
   })
 
   Simulator { orchard, seasons, batches }
+}
+
+// What all the seasons cost together. The search asks this of thousands of plans.
+pub fn Simulator.bill(self, crew: [Headcount]) -> Bill {
+  var sum = Bill {}
+  for bill in parallel.map(@batches, batch => batch.bill(@orchard, crew)) { sum.add(bill) }
+  sum
 }
 
 // How each season ends. The grower is shown these, so each is checked against the plain run, which

@@ -5,4 +5,4 @@ project=$(dirname "$0")/..
 
 "$PROGRAM" "$project/examples/orchard.json" > out
 grep -q '^extra cabin .* too few beds$' out
-grep -q '^Recommended: last year$' out
+grep -q '^Recommended: balanced$' out
