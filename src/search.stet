@@ -56,46 +56,67 @@ fn Search.score(edit self, stance: Stance, crew: Crew) -> Score {
 
 type Best { crew: Crew, score: Score }
 
-fn Search.consider(edit self, stance: Stance, crew: Crew, edit best: Best) {
+// Makes `crew` the best, if it's better.
+fn Search.keep_if_better(edit self, stance: Stance, crew: Crew, edit best: Best) -> Bool {
   score = @score(stance, crew)
-  if score < best.score { best = Best { crew, score } }
+  if score >= best.score { return false }
+  best = Best { crew, score }
+  true
 }
 
 // Improves on the best of `starts` in ever smaller steps, until no change of one picker helps.
 fn Search.climb(edit self, stance: Stance, starts: [Crew]) -> Crew {
   var best = Best { crew: starts[0], score: @score(stance, starts[0]) }
-  for crew in starts { @consider(stance, crew, edit best) }
+  for crew in starts { _ = @keep_if_better(stance, crew, edit best) }
 
-  var step = max((best.crew.max() else 0) / 2, 1)
-  while step > 0 {
-    score_before = best.score
-    @sweep(stance, step, edit best)
-    if best.score == score_before { step /= 2 }
+  moves = all_moves(best.crew.size)
+  var step = max((best.crew.max() else 0) / 4, 1)
+  loop {
+    // Few moves help, and those tend to help again, so they're retried before all the others are.
+    var helpful = @try_moves(stance, moves, step, edit best)
+    if step == 1 and helpful.is_empty() { return best.crew }
+    while not helpful.is_empty() { helpful = @try_moves(stance, helpful, step, edit best) }
+    step = max(step / 2, 1)
   }
-
-  best.crew
 }
 
-// Tries `step` more and fewer jobs over each run of weeks, since a hire may only pay if they stay.
-// It also tries moving that many jobs from one week to another.
-fn Search.sweep(edit self, stance: Stance, step: Int, edit best: Best) {
+// Makes each move that improves on `best`, and returns those moves.
+fn Search.try_moves(
+  edit self,
+  stance: Stance,
+  moves: [Move],
+  step: Int,
+  edit best: Best,
+) -> List<Move> {
   beds = @simulator.orchard.beds
-  weeks = best.crew.size
+  var helpful = List<Move>()
+  for move in moves {
+    crew = List.filled_by(move.size, week => {
+      Headcount((best.crew[week] + step * move[week]).clamp(0, beds))
+    })
+
+    if @keep_if_better(stance, crew, edit best) { helpful.push(move) }
+  }
+
+  helpful
+}
+
+// For each week, 1 for more jobs, -1 for fewer, or 0.
+type Move = List<Int>
+
+// More or fewer jobs over each run of weeks, since a hire may only pay if they stay, and jobs that
+// are shifted from any week to any other.
+fn all_moves(weeks: Size) -> List<Move> {
+  var moves = List<Move>()
   for first in 0..weeks {
     for last in first..weeks {
-      for change in [-step, step] {
-        @consider(stance, resized(copy best.crew, first, last, change, beds), edit best)
+      for sign in [-1, 1] {
+        moves.push(List.filled_by(weeks, week => sign * Int(first <= week <= last)))
         if first == last { continue }
-        moved =
-          resized(resized(copy best.crew, first, first, change, beds), last, last, -change, beds)
-        @consider(stance, moved, edit best)
+        moves.push(List.filled_by(weeks, week => sign * (Int(week == first) - Int(week == last))))
       }
     }
   }
-}
 
-// Adds `change` jobs to the weeks from `first` to `last`, as far as the beds allow.
-fn resized(take crew: Crew, first: Int, last: Int, change: Int, beds: Headcount) -> Crew {
-  for week in first..=last { crew[week] = (crew[week] + change).clamp(0, beds) }
-  crew
+  moves
 }
