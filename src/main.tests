@@ -1,5 +1,8 @@
 // These tests run the real main on a simulated machine.
+import json
 import server/scenarios { CommandResult, run_command }
+import ./orchard { Plan }
+import ./samples { any_crew, any_orchard }
 
 fn with_tool(scene: fn()) { scenarios.run(main, autostart: false, scene) }
 
@@ -37,5 +40,19 @@ test "there has to be a season to play, on dates that exist" with scenarios {
     expect run_command("in --seasons 0").exit_code == 2
     scenarios.write_file("in", small_orchard.replace("2027-09-06", "9999-12-31"))
     expect run_command("in").stderr == "crew: \"first_day\": is too near the end of the calendar\n"
+  })
+}
+
+test "any orchard gets one recommendation, and the jobs that are printed fit its beds" (seed: u32)
+    with scenarios {
+  var orchard = any_orchard()
+  orchard.plans.push(Plan { name: "given", crew: any_crew(orchard) })
+  with_tool(() => {
+    output = run_command("- --seasons 2 --seed {seed}", input: json.encode(orchard)).stdout
+    expect output.count("  recommended\n") == 1
+    week_table = output.cut_text("Recommended: ").1 else panic("nothing was recommended")
+    for row in week_table.lines()[2..2 + orchard.weeks()] {
+      expect row.words().get(1)?.to_int() is some(jobs) and jobs <= orchard.beds
+    }
   })
 }

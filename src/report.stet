@@ -5,25 +5,25 @@ import ./advice { Advice }
 import ./orchard { Money, Orchard }
 import ./summary { Summary }
 
+const legend = """
+  Bad year: nine seasons in ten cost no more than this in total.
+  Sure hours: in nine seasons in ten, a picker's average week pays at least this many hours.
+
+  """
+
 pub fn render(orchard: Orchard, advice: Advice, season_count: Int) -> Text {
   bins = orchard.blocks.sum(block => block.bins).with_noun("bin", "bins")
   beds = orchard.beds.with_noun("bed", "beds")
   seasons = season_count.with_noun("season", "seasons")
-  var sections: List<Text> = [
+  best = advice.summaries[advice.recommended else panic("the search's plans fit the beds")]
+  sections: List<Text> = [
     "{bins} to pick, with {beds}. Figures are averages over {seasons}.\n",
     plan_table(orchard, advice),
-    "Nine seasons in ten cost no more than a bad year, and pay at least the sure hours a week.\n",
+    legend,
     "Jobs in each plan\n" + crew_table(orchard, advice.summaries),
+    "Recommended: {printf.replace_control_chars(best.plan.name)}\n" + week_table(orchard, best),
+    block_table(orchard, best),
   ]
-
-  if advice.recommended is some(at) {
-    best = advice.summaries[at]
-    name = printf.replace_control_chars(best.plan.name)
-    sections.push("Recommended: {name}\n" + week_table(orchard, best))
-    sections.push(block_table(orchard, best))
-  } else {
-    sections.push("No plan fits the beds.\n")
-  }
 
   sections.join("\n")
 }

@@ -5,7 +5,8 @@ pair      2      110.0      14,000  1,200     100  15,300    15,300        30.0
 trio      3       70.0      10,000  1,200     150  11,350    11,350        40.0  recommended
 crowd     4       30.0       6,000  1,600     200   7,800     7,800        40.0  too few beds
 
-Nine seasons in ten cost no more than a bad year, and pay at least the sure hours a week.
+Bad year: nine seasons in ten cost no more than this in total.
+Sure hours: in nine seasons in ten, a picker's average week pays at least this many hours.
 
 Jobs in each plan
 Week of     pair  trio  crowd
