@@ -16,6 +16,12 @@ test "it stops at the beds, and hires nobody for fruit that costs more to pick t
   ]
 }
 
+test "of crews that cost the same, it proposes the smallest" {
+  var orchard = steady(1, [block(120, 0, 6)])
+  orchard.plans.push(Plan { name: "five for 24 hours", crew: [5] })
+  expect propose(Simulator(orchard, 1, 1)) == [Plan { name: "balanced", crew: [3] }]
+}
+
 test "on a small orchard with luck in it, no plan at all is cheaper" {
   var orchard = samples.example()
   orchard.beds = 6
@@ -40,6 +46,7 @@ test "there's always a plan that fits, and the search's never lose to the grower
   if given.beds_needed() > orchard.beds {
     expect plans.size > 0
   } else if plans.first_where(plan => plan.name == "balanced") is some(balanced) {
-    expect simulator.bill(balanced.crew).total() < simulator.bill(given.crew).total()
+    expect (simulator.bill(balanced.crew).total(), balanced.crew.sum())
+      < (simulator.bill(given.crew).total(), given.crew.sum())
   }
 }
