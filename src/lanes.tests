@@ -23,6 +23,14 @@ test "the lanes match the plain run on any orchard, in a batch of any size" (see
   expect_plain_results(orchard, any_crew(orchard), seed, 1 + Sim.below(lane_count))
 }
 
+test "the lanes match the plain run when beginners learn on all seven days of a week" {
+  var orchard = steady(3, [block(9000, 0, 30)])
+  orchard.terms.days_per_week = 7
+  orchard.pickers.full_bins_per_hour = 3
+  orchard.pickers.days_to_full_speed = 17
+  expect_plain_results(orchard, [2, 3, 3], 1, 1)
+}
+
 test "nothing wraps with the largest and fastest crew on the longest day" {
   var orchard = steady(1, List.filled(each(8, 9), block(1_000_000, 0, 9, bin_value: 10_000_000)))
   orchard.terms.days_per_week = 7
