@@ -19,6 +19,7 @@ pub fn propose(simulator: Simulator) -> List<Plan> {
   given = simulator.orchard.plans
   var search = Search { simulator, bills: Map() }, plans = List<Plan>()
   var starts = search.starting_crews()
+  search.add_bills(starts)
   for stance in Stance.all {
     crew = search.climb(stance, starts)
     starts.push(crew)
@@ -47,8 +48,12 @@ type Score { cost: i128, jobs: Int }
 
 Score is Ordered
 
-fn Search.score(edit self, stance: Stance, crew: Crew) -> Score {
-  if not @bills.has(crew) { @bills[crew] = @simulator.bill(crew) }
+fn Search.add_bills(edit self, crews: [Crew]) {
+  for at, bill in @simulator.bills(crews) { @bills[crews[at]] = bill }
+}
+
+// The crew has to have been billed.
+fn Search.score(self, stance: Stance, crew: Crew) -> Score {
   bill = @bills[crew]
   cost = stance.fruit_percent * bill.lost_fruit + 100 * (bill.wages + bill.hiring)
   Score { cost, jobs: crew.sum() }
@@ -57,7 +62,7 @@ fn Search.score(edit self, stance: Stance, crew: Crew) -> Score {
 type Best { crew: Crew, score: Score }
 
 // Makes `crew` the best, if it's better.
-fn Search.keep_if_better(edit self, stance: Stance, crew: Crew, edit best: Best) -> Bool {
+fn Search.keep_if_better(self, stance: Stance, crew: Crew, edit best: Best) -> Bool {
   score = @score(stance, crew)
   if score >= best.score { return false }
   best = Best { crew, score }
@@ -88,32 +93,56 @@ fn Search.try_moves(
   step: Int,
   edit best: Best,
 ) -> List<Move> {
-  beds = @simulator.orchard.beds
   var helpful = List<Move>()
-  for move in moves {
-    crew = List.filled_by(move.size, week => {
-      Headcount((best.crew[week] + step * move[week]).clamp(0, beds))
-    })
-
+  for at, move in moves {
+    crew = move.apply(best.crew, step, @simulator.orchard.beds)
+    if not @bills.has(crew) { @add_bills(@crews_ahead(moves[at..], step, best.crew)) }
     if @keep_if_better(stance, crew, edit best) { helpful.push(move) }
   }
 
   helpful
 }
 
-// For each week, 1 for more jobs, -1 for fewer, or 0.
-type Move = List<Int>
+const min_lookahead = 8
+const max_lookahead = 64
 
-// More or fewer jobs over each run of weeks, since a hire may only pay if they stay, and jobs that
-// are shifted from any week to any other.
+// The unbilled crews that the next moves lead to if none of them helps, as is usual. Those that
+// begin in the same week are much cheaper to bill together. A wrong guess only wastes time.
+fn Search.crews_ahead(self, moves: [Move], step: Int, from: Crew) -> List<Crew> {
+  var crews = List<Crew>()
+  for at, move in moves {
+    if crews.size == max_lookahead { break }
+    if crews.size >= min_lookahead and move.first != moves[at - 1].first { break }
+    crew = move.apply(from, step, @simulator.orchard.beds)
+    if not @bills.has(crew) { crews.push(crew) }
+  }
+
+  crews
+}
+
+// A run has more or fewer jobs from its first week to its last, since a hire may only pay if they
+// stay. A shift moves jobs between those two weeks. `sign` is the change in the first: 1 or -1.
+type Move { kind: MoveKind, first: Size, last: Size, sign: Int }
+type MoveKind = run | shift
+
+fn Move.apply(self, crew: Crew, step: Int, beds: Headcount) -> Crew {
+  List.filled_by(crew.size, week => {
+    direction = match @kind {
+      :run => Int(@first <= week <= @last)
+      :shift => Int(week == @first) - Int(week == @last)
+    }
+
+    Headcount((crew[week] + step * @sign * direction).clamp(0, beds))
+  })
+}
+
 fn all_moves(weeks: Size) -> List<Move> {
   var moves = List<Move>()
   for first in 0..weeks {
     for last in first..weeks {
       for sign in [-1, 1] {
-        moves.push(List.filled_by(weeks, week => sign * Int(first <= week <= last)))
-        if first == last { continue }
-        moves.push(List.filled_by(weeks, week => sign * (Int(week == first) - Int(week == last))))
+        moves.push(Move { kind: :run, first, last, sign })
+        if first < last { moves.push(Move { kind: :shift, first, last, sign }) }
       }
     }
   }

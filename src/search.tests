@@ -1,4 +1,7 @@
+import ./plain_search
 import ./samples { any_crew, any_orchard, block, steady }
+
+fn Simulator.bill(self, crew: Crew) -> Bill { @bills([crew])[0] }
 
 test "it hires just enough, in just the weeks that have fruit" {
   // A picker fills 40 bins a week.
@@ -49,4 +52,19 @@ test "there's always a plan that fits, and the search's never lose to the grower
     expect (simulator.bill(balanced.crew).total(), balanced.crew.sum())
       < (simulator.bill(given.crew).total(), given.crew.sum())
   }
+}
+
+test "looking ahead doesn't change the plans for the example" {
+  var orchard = samples.example()
+  orchard.plans.clear()
+  orchard.weather.rain_percent_by_week.truncate(6)
+  simulator = Simulator(orchard, 1, 16)
+  expect propose(simulator) == plain_search.propose(simulator)
+}
+
+test "looking ahead doesn't change the plans for any orchard" (seed: Int) {
+  var orchard = any_orchard()
+  orchard.plans.push(Plan { name: "given", crew: any_crew(orchard) })
+  simulator = Simulator(orchard, seed, 2)
+  expect propose(simulator) == plain_search.propose(simulator)
 }

@@ -19,11 +19,14 @@ pub fn Simulator.new(take orchard: Orchard, seed: Int, count: SeasonCount) -> Si
   Simulator { orchard, seasons, batches }
 }
 
-// What all the seasons cost together. The search asks this of thousands of plans.
-pub fn Simulator.bill(self, crew: [Headcount]) -> Bill {
-  var sum = Bill {}
-  for bill in parallel.map(@batches, batch => batch.bill(@orchard, crew)) { sum.add(bill) }
-  sum
+// What all the seasons cost together, for each crew. The search asks this of thousands of plans.
+pub fn Simulator.bills(self, crews: [List<Headcount>]) -> List<Bill> {
+  var sums = List.filled(crews.size, Bill {})
+  for bills in parallel.map(@batches, batch => crews.map(crew => batch.bill(@orchard, crew))) {
+    for at, bill in bills { sums[at].add(bill) }
+  }
+
+  sums
 }
 
 // How each season ends. The grower is shown these, so each is checked against the plain run, which

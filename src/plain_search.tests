@@ -1,0 +1,123 @@
+// The search as it was before tuning, which bills one crew at a time. search.stet has to propose
+// the same plans.
+import ./orchard { Headcount, Plan }
+import ./outcome { Bill }
+import ./simulator { Simulator }
+
+// Pricing lost fruit below or above its value shows what a smaller or a larger crew would do.
+table Stance | fruit_percent: Int {
+  balanced   | 100
+  lean       | 50
+  cautious   | 200
+}
+
+type Crew = List<Headcount>
+
+type Search { simulator: read Simulator, bills: Map<Crew, Bill> }
+
+// A plan for each stance. They all fit the beds, and none repeats another or one of the grower's.
+pub fn propose(simulator: Simulator) -> List<Plan> {
+  given = simulator.orchard.plans
+  var search = Search { simulator, bills: Map() }, plans = List<Plan>()
+  var starts = search.starting_crews()
+  for stance in Stance.all {
+    crew = search.climb(stance, starts)
+    starts.push(crew)
+    if given.all(plan => plan.crew != crew) and plans.all(plan => plan.crew != crew) {
+      plans.push(Plan { name: stance.name, crew })
+    }
+  }
+
+  plans
+}
+
+// The grower's plans cut down to the beds, and level crews from a full house down to nobody.
+fn Search.starting_crews(self) -> List<Crew> {
+  orchard = @simulator.orchard
+  var crews = orchard.plans.map(plan => plan.crew.map(size => Headcount(min(size, orchard.beds))))
+  var level: Headcount = orchard.beds
+  loop {
+    crews.push(List.filled(orchard.weeks(), level))
+    if level == 0 { return crews }
+    level /= 2
+  }
+}
+
+// Lower is better. At the same cost, fewer jobs mean more hours for each picker.
+type Score { cost: i128, jobs: Int }
+
+Score is Ordered
+
+fn Search.score(edit self, stance: Stance, crew: Crew) -> Score {
+  if not @bills.has(crew) { @bills[crew] = @simulator.bills([crew])[0] }
+  bill = @bills[crew]
+  cost = stance.fruit_percent * bill.lost_fruit + 100 * (bill.wages + bill.hiring)
+  Score { cost, jobs: crew.sum() }
+}
+
+type Best { crew: Crew, score: Score }
+
+// Makes `crew` the best, if it's better.
+fn Search.keep_if_better(edit self, stance: Stance, crew: Crew, edit best: Best) -> Bool {
+  score = @score(stance, crew)
+  if score >= best.score { return false }
+  best = Best { crew, score }
+  true
+}
+
+// Improves on the best of `starts` in ever smaller steps, until no change of one picker helps.
+fn Search.climb(edit self, stance: Stance, starts: [Crew]) -> Crew {
+  var best = Best { crew: starts[0], score: @score(stance, starts[0]) }
+  for crew in starts { _ = @keep_if_better(stance, crew, edit best) }
+
+  moves = all_moves(best.crew.size)
+  var step = max((best.crew.max() else 0) / 4, 1)
+  loop {
+    // Few moves help, and those tend to help again, so they're retried before all the others are.
+    var helpful = @try_moves(stance, moves, step, edit best)
+    if step == 1 and helpful.is_empty() { return best.crew }
+    while not helpful.is_empty() { helpful = @try_moves(stance, helpful, step, edit best) }
+    step = max(step / 2, 1)
+  }
+}
+
+// Makes each move that improves on `best`, and returns those moves.
+fn Search.try_moves(
+  edit self,
+  stance: Stance,
+  moves: [Move],
+  step: Int,
+  edit best: Best,
+) -> List<Move> {
+  beds = @simulator.orchard.beds
+  var helpful = List<Move>()
+  for move in moves {
+    crew = List.filled_by(move.size, week => {
+      Headcount((best.crew[week] + step * move[week]).clamp(0, beds))
+    })
+
+    if @keep_if_better(stance, crew, edit best) { helpful.push(move) }
+  }
+
+  helpful
+}
+
+// For each week, 1 for more jobs, -1 for fewer, or 0.
+type Move = List<Int>
+
+// More or fewer jobs over each run of weeks, since a hire may only pay if they stay, and jobs that
+// are shifted from any week to any other.
+fn all_moves(weeks: Size) -> List<Move> {
+  var moves = List<Move>()
+  for first in 0..weeks {
+    for last in first..weeks {
+      for sign in [-1, 1] {
+        moves.push(List.filled_by(weeks, week => sign * Int(first <= week <= last)))
+        if first == last { continue }
+        moves.push(List.filled_by(weeks, week => sign * (Int(week == first) - Int(week == last))))
+      }
+    }
+  }
+
+  moves
+}
