@@ -5,9 +5,10 @@
 import ./crop { Tally }
 import ./orchard { Headcount, Orchard, Pickers, full_bin }
 import ./outcome { Bill, Outcome, Week }
-import ./season { Season, quit_threshold, quits }
-
-pub const lane_count = 16
+import ./crew_tree { CrewTree }
+import ./rows { lane_count }
+import ./season { Season }
+import ./turnover { Census, Turnover, usual_stays }
 
 // One number for each season.
 type Row = [i32; lane_count]
@@ -20,7 +21,7 @@ pub type Batch {
   is_rainy: List<Row>,  // by day
   ranks: List<Rank>,
   ripe_ranks: List<Span>,  // by day: outside this span, no lane has a ripe block
-  turnover_keys: [u32; lane_count],
+  turnover: Turnover,
 }
 
 // Each lane's nth most urgent block. A season's order never changes, so sorting each lane's blocks
@@ -55,7 +56,13 @@ pub fn Batch.new(orchard: Orchard, seasons: [Season]) -> Batch {
   }
 
   ripe_ranks = List.filled_by(days, day => ripe_span(ranks, i32(day)))
-  Batch { size: seasons.size, is_rainy, ranks, ripe_ranks, turnover_keys }
+  Batch {
+    size: seasons.size,
+    is_rainy,
+    ranks,
+    ripe_ranks,
+    turnover: Turnover(orchard, turnover_keys, orchard.most_jobs()),
+  }
 }
 
 inline fn Rank.is_ripe(self, lane: Int, day: i32) -> Bool {
@@ -73,9 +80,6 @@ fn ripe_span(ranks: [Rank], day: i32) -> Span {
   Span { start: start else end, end }
 }
 
-// One job in every lane. It's empty until `start_week`, and `pace` is as of the week's start.
-type Job { start_week: Row, pace: Row }
-
 type WeekRows {
   pickers: Row = zeros,
   hires: Row = zeros,
@@ -88,29 +92,53 @@ type WeekRows {
 // The whole crew's pace after 0 to 6 more days of picking.
 type Paces = [Row; 7]
 
+// The crew that was played last. The next one keeps the weeks that they share.
 type Harvest {
-  unpicked: List<Row>,  // by rank
-  weeks: List<WeekRows>,
+  census: Census,
+  unpicked: List<List<Row>>,  // by the weeks played, and then by rank
+  weeks: List<WeekRows> = [],
 }
 
-simd fn Batch.play(self, orchard: Orchard, crew: [Headcount]) -> Harvest {
+fn Batch.start(self, tree: CrewTree) -> Harvest {
+  var census = Census(tree)
+  census.restart(tree, @turnover)
+  Harvest { census, unpicked: [@ranks.map(rank => rank.bins)] }
+}
+
+simd fn Batch.play(
+  self,
+  orchard: Orchard,
+  tree: CrewTree,
+  branch: crew_tree.Branch,
+  edit harvest: Harvest,
+) {
   terms = orchard.terms
   guaranteed_hours = i32(terms.guaranteed_hours)
-  var unpicked = @ranks.map(rank => rank.bins)
-  var jobs = List<Job>(), weeks = List<WeekRows>(), practice = zeros
-  for week, headcount in crew {
-    jobs.truncate(headcount)
-    jobs.grow_to(headcount, Job { start_week: [i32(week); lane_count], pace: zeros })
+  harvest.weeks.truncate(branch.first_week)
+  harvest.unpicked.truncate(branch.first_week + 1)
+  for roster in branch.rosters {
+    week = harvest.weeks.size
+    var unpicked = harvest.unpicked[week], totals = WeekRows {}, part_bin = zeros
+    stayers = harvest.census.count(tree, @turnover, roster)
+    for k in 0..lane_count {
+      totals.pickers[k] = i32(stayers[0][k])
+      totals.hires[k] = i32(stayers[0][k] - stayers[1][k])
+    }
 
-    var rows = WeekRows {}, part_bin = zeros
-    var paces = @muster(orchard.pickers, week, practice, edit jobs, edit rows)
+    var paces = find_paces(orchard.pickers, stayers, harvest.weeks)
+      else find_paces(
+        orchard.pickers,
+        harvest.census.count_all(tree, @turnover, roster, week),
+        harvest.weeks,
+      )
+      else panic("nobody was hired before the first week")
     for day in 7 * week..7 * week + terms.days_per_week {
       (picked, hours) =
         @pick_for_day(day, terms.hours_per_day, paces[0], edit part_bin, edit unpicked)
       for k in 0..lane_count {
-        rows.bins_picked[k] +%= picked[k]
-        rows.days_picked[k] +%= i32(hours[k] > 0)
-        rows.worked_hours[k] +%= hours[k]
+        totals.bins_picked[k] +%= picked[k]
+        totals.days_picked[k] +%= i32(hours[k] > 0)
+        totals.worked_hours[k] +%= hours[k]
       }
 
       for ahead in 0..6 {
@@ -121,58 +149,39 @@ simd fn Batch.play(self, orchard: Orchard, crew: [Headcount]) -> Harvest {
     }
 
     for k in 0..lane_count {
-      rows.paid_hours[k] = max(rows.worked_hours[k], guaranteed_hours)
+      totals.paid_hours[k] = max(totals.worked_hours[k], guaranteed_hours)
     }
 
-    practice = rows.days_picked
-    weeks.push(rows)
+    harvest.weeks.push(totals)
+    harvest.unpicked.push(unpicked)
   }
-
-  Harvest { unpicked, weeks }
 }
 
-// The week's only pass over the jobs. It adds last week's days of `practice` to each pace, counts
-// the pickers and the hires into `rows`, and notes who will leave when the week ends.
-inline fn Batch.muster(
-  self,
-  pickers: Pickers,
-  week: Size,
-  practice: Row,
-  edit jobs: [Job],
-  edit rows: WeekRows,
-) -> Paces {
-  starting_pace = i32(pickers.starting_pace())
+// Takes what each week's hires still have to learn off a crew at full speed. It's none if pickers
+// who have stayed longer than `stayers` tells apart may still be learning.
+inline fn find_paces(pickers: Pickers, stayers: [rows.Row<u32>], past: [WeekRows]) -> Paces? {
   full_pace = i32(pickers.full_pace())
   gain = i32(pickers.daily_gain())
-  threshold = quit_threshold(pickers.weekly_quit_percent)
-  this_week = i32(week)
-  refill_week = i32(week + 1 + pickers.weeks_to_replace)
-  keys = @turnover_keys
+  var top_pace = zeros, to_learn = [full_pace - i32(pickers.starting_pace()); lane_count]
+  for k in 0..lane_count { top_pace[k] = i32(stayers[0][k]) *% full_pace }
 
-  var paces: Paces = [zeros; 7]
-  for number, edit job in jobs {
-    var start_week = job.start_week, pace = job.pace, top_pace = zeros
-    for k in 0..lane_count {
-      is_filled = start_week[k] <= this_week
-      is_new = start_week[k] == this_week
-      rows.pickers[k] +%= i32(is_filled)
-      rows.hires[k] +%= i32(is_new)
-      top_pace[k] = if is_filled { full_pace } else { 0 }
-      pace[k] = if is_new { starting_pace } else { min(pace[k] +% practice[k] *% gain, full_pace) }
-      leaves = is_filled & quits(keys[k], week, number, threshold)
-      start_week[k] = if leaves { refill_week } else { start_week[k] }
-    }
-
+  var paces: Paces = [top_pace; 7]
+  for ago in 0..stayers.size - 1 {
+    var hired = zeros
+    for k in 0..lane_count { hired[k] = i32(stayers[ago][k] - stayers[ago + 1][k]) }
     for ahead in 0..7 {
       for k in 0..lane_count {
-        paces[ahead][k] +%= min(pace[k] +% i32(ahead) *% gain, top_pace[k])
+        paces[ahead][k] -%= hired[k] *% max(to_learn[k] -% i32(ahead) *% gain, 0)
       }
     }
 
-    job = Job { start_week, pace }
+    if ago == past.size { return paces }
+    practice = past[past.size - 1 - ago].days_picked
+    for k in 0..lane_count { to_learn[k] -%= practice[k] *% gain }
+    if to_learn.all(pace => pace <= 0) { return paces }
   }
 
-  paces
+  none
 }
 
 // Shares a whole day's bins among the ripe blocks, and returns the bins picked and the hours begun.
@@ -229,11 +238,13 @@ inline fn Batch.pick_for_day(
 
 // How each of the batch's seasons ends with `crew[week]` jobs in each week.
 pub fn Batch.outcomes(self, orchard: Orchard, crew: [Headcount]) -> List<Outcome> {
-  harvest = @play(orchard, crew)
+  tree = CrewTree(crew.size, [crew])
+  var harvest = @start(tree)
+  @play(orchard, tree, tree.branches[0], edit harvest)
   List.filled_by(@size, lane => {
     var blocks = List.filled(@ranks.size, Tally {})
     for position, rank in @ranks {
-      left = Int(harvest.unpicked[position][lane])
+      left = Int(harvest.unpicked[harvest.weeks.size][position][lane])
       picked = rank.bins[lane] - left
       has_closed = rank.last_day[lane] < 7 * crew.size
       blocks[rank.block[lane]] = if has_closed {
@@ -243,25 +254,35 @@ pub fn Batch.outcomes(self, orchard: Orchard, crew: [Headcount]) -> List<Outcome
       }
     }
 
-    Outcome { blocks, weeks: harvest.weeks.map(rows => rows.in_lane(lane)) }
+    Outcome { blocks, weeks: harvest.weeks.map(week => week.in_lane(lane)) }
   })
 }
 
-// The sum of those outcomes' bills, without the work of building them.
-pub fn Batch.bill(self, orchard: Orchard, crew: [Headcount]) -> Bill {
-  harvest = @play(orchard, crew)
+// For each of the tree's crews, the sum of those outcomes' bills, without the work of building
+// them.
+pub fn Batch.bills(self, orchard: Orchard, tree: CrewTree) -> List<Bill> {
+  var harvest = @start(tree), bills = List.filled(tree.branches.size, Bill {})
+  for branch in tree.branches {
+    @play(orchard, tree, branch, edit harvest)
+    bills[branch.crew] = @bill(orchard, harvest)
+  }
+
+  bills
+}
+
+fn Batch.bill(self, orchard: Orchard, harvest: Harvest) -> Bill {
   var lost_fruit: i128 = 0, paid_hours = 0, hires = 0
   for position, rank in @ranks {
     for lane in 0..@size {
       value = orchard.blocks[rank.block[lane]].bin_value
-      lost_fruit += Int(harvest.unpicked[position][lane]) * value.units
+      lost_fruit += Int(harvest.unpicked[harvest.weeks.size][position][lane]) * value.units
     }
   }
 
-  for rows in harvest.weeks {
+  for week in harvest.weeks {
     for lane in 0..@size {
-      paid_hours += Int(rows.pickers[lane]) * rows.paid_hours[lane]
-      hires += rows.hires[lane]
+      paid_hours += Int(week.pickers[lane]) * week.paid_hours[lane]
+      hires += week.hires[lane]
     }
   }
 

@@ -1,26 +1,59 @@
 import sim
+import ./orchard { Plan }
 import ./plain
 import ./samples { any_crew, any_orchard, block, steady }
 
-fn expect_plain_results(orchard: Orchard, crew: [Headcount], seed: Int, season_count: Size) {
-  seasons = List.filled_by(season_count, number => Season.draw(orchard, seed, number))
-  expected = seasons.map(season => plain.play(orchard, season, crew))
-  batch = Batch(orchard, seasons)
-  expect batch.outcomes(orchard, crew) == expected
+fn with_plans(take orchard: Orchard, crews: [List<Headcount>]) -> Orchard {
+  Orchard { ..orchard, plans: crews.map(crew => Plan { name: "given", crew }) }
+}
 
-  var bill = Bill {}
-  for it in expected { bill.add(it.bill(orchard)) }
-  expect batch.bill(orchard, crew) == bill
+fn expect_plain_results(given: Orchard, crews: [List<Headcount>], seed: Int, season_count: Size) {
+  orchard = with_plans(given, crews)
+  seasons = List.filled_by(season_count, number => Season.draw(orchard, seed, number))
+  batch = Batch(orchard, seasons)
+  bills = batch.bills(orchard, CrewTree(orchard.weeks(), crews))
+  for at, crew in crews {
+    expected = seasons.map(season => plain.play(orchard, season, crew))
+    expect batch.outcomes(orchard, crew) == expected
+
+    var bill = Bill {}
+    for it in expected { bill.add(it.bill(orchard)) }
+    expect bills[at] == bill
+  }
 }
 
 test "the lanes match the plain run on the example" {
   orchard = samples.example()
-  for plan in orchard.plans { expect_plain_results(orchard, plan.crew, 1, lane_count) }
+  expect_plain_results(orchard, orchard.plans.map(plan => plan.crew), 1, lane_count)
 }
 
 test "the lanes match the plain run on any orchard, in a batch of any size" (seed: Int) {
   orchard = any_orchard()
-  expect_plain_results(orchard, any_crew(orchard), seed, 1 + Sim.below(lane_count))
+  expect_plain_results(orchard, [any_crew(orchard)], seed, 1 + Sim.below(lane_count))
+}
+
+// Each differs from the one before in a run of weeks, and their jobs cross from word to word.
+fn any_similar_crews(weeks: Size) -> List<List<Headcount>> {
+  var crew = List.filled_by(weeks, _ => Headcount(Sim.below(70)))
+  List.filled_by(4, _ => {
+    first = Sim.below(weeks)
+    size = Headcount(sim.one_of([0, 31, 32, 33, 64, Sim.below(70)]))
+    crew[first..first + Sim.below(weeks - first + 1)].fill(size)
+    crew
+  })
+}
+
+test "crews that share weeks and jobs get their own results, over a long harvest" (seed: Int) {
+  orchard = any_orchard(most_weeks: 10, most_blocks: 30)
+  expect_plain_results(orchard, any_similar_crews(orchard.weeks()), seed, 2)
+}
+
+test "the lanes match the plain run when pickers are still learning after many weeks" {
+  var orchard = samples.example()
+  orchard.pickers.days_to_full_speed = each(25, 365)
+  orchard.pickers.weekly_quit_percent = 20
+  orchard.pickers.weeks_to_replace = each(0, 1, 3)
+  expect_plain_results(orchard, orchard.plans.map(plan => plan.crew), 1, 2)
 }
 
 test "the lanes match the plain run when beginners learn on all seven days of a week" {
@@ -28,7 +61,7 @@ test "the lanes match the plain run when beginners learn on all seven days of a 
   orchard.terms.days_per_week = 7
   orchard.pickers.full_bins_per_hour = 3
   orchard.pickers.days_to_full_speed = 17
-  expect_plain_results(orchard, [2, 3, 3], 1, 1)
+  expect_plain_results(orchard, [[2, 3, 3]], 1, 1)
 }
 
 test "nothing wraps with the largest and fastest crew on the longest day" {
@@ -37,13 +70,14 @@ test "nothing wraps with the largest and fastest crew on the longest day" {
   orchard.terms.hours_per_day = 24
   orchard.pickers.full_bins_per_hour = 10
   orchard.pickers.starting_bins_per_hour = 10
-  expect_plain_results(orchard, [5000], 1, 1)
+  expect_plain_results(orchard, [[5000]], 1, 1)
 }
 
 test "a lane works and picks only when a ripe block has a dry working day" (seed: Int) {
   orchard = any_orchard()
   season = Season.draw(orchard, seed, 0)
-  outcome = Batch(orchard, [season]).outcomes(orchard, any_crew(orchard))[0]
+  crew = any_crew(orchard)
+  outcome = Batch(with_plans(orchard, [crew]), [season]).outcomes(orchard, crew)[0]
   dry_days = List
     .filled_by(7 * orchard.weeks(), day => day)
     .filter(day => not season.is_rainy[day] and day % 7 < orchard.terms.days_per_week)

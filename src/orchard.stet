@@ -85,6 +85,13 @@ pub fn Orchard.parse(source: [u8]) -> Orchard { json.decode_strict<Orchard>(sour
 
 pub fn Orchard.weeks(self) -> Size { @weather.rain_percent_by_week.size }
 
+// No plan has more jobs in a week, whether it's the grower's or the search's.
+pub fn Orchard.most_jobs(self) -> Headcount {
+  var most: Headcount = @beds
+  for plan in @plans { most = max(most, plan.beds_needed()) }
+  most
+}
+
 pub fn Pickers.starting_pace(self) -> Size { @starting_bins_per_hour.units }
 
 pub fn Pickers.full_pace(self) -> Size { @full_bins_per_hour.units }

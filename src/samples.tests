@@ -50,8 +50,8 @@ fn any_block(weeks: Size) -> Block {
 }
 
 // A small orchard with every setting drawn, for a test that has parameters.
-pub fn any_orchard() -> Orchard {
-  weeks = 1 + Sim.below(4)
+pub fn any_orchard(most_weeks: Size = 4, most_blocks: Size = 5) -> Orchard {
+  weeks = 1 + Sim.below(most_weeks)
   starting_pace = sim.one_of([1000, 0, 30, Sim.below(2000)])
   Orchard {
     first_day: date(0),
@@ -75,7 +75,7 @@ pub fn any_orchard() -> Orchard {
       weekly_quit_percent: any_percent(),
       weeks_to_replace: Sim.below(3),
     },
-    blocks: List.filled_by(1 + Sim.below(5), _ => any_block(weeks)),
+    blocks: List.filled_by(1 + Sim.below(most_blocks), _ => any_block(weeks)),
   }
 }
 

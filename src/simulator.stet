@@ -1,6 +1,8 @@
 // The seasons that all plans are judged on, played on every core.
 import parallel
-import ./lanes { Batch, lane_count }
+import ./crew_tree { CrewTree }
+import ./lanes { Batch }
+import ./rows { lane_count }
 import ./orchard { Headcount, Orchard }
 import ./outcome { Bill, Outcome }
 import ./plain
@@ -21,8 +23,9 @@ pub fn Simulator.new(take orchard: Orchard, seed: Int, count: SeasonCount) -> Si
 
 // What all the seasons cost together, for each crew. The search asks this of thousands of plans.
 pub fn Simulator.bills(self, crews: [List<Headcount>]) -> List<Bill> {
+  tree = CrewTree(@orchard.weeks(), crews)
   var sums = List.filled(crews.size, Bill {})
-  for bills in parallel.map(@batches, batch => crews.map(crew => batch.bill(@orchard, crew))) {
+  for bills in parallel.map(@batches, batch => batch.bills(@orchard, tree)) {
     for at, bill in bills { sums[at].add(bill) }
   }
 
