@@ -1,304 +1,308 @@
 // Plays 16 seasons side by side, one in each SIMD lane, with the same results as plain.stet.
 //
-// The lanes use `+%` and `*%` only to keep overflow tests out of the vector loops, and nothing
-// wraps. The largest number is a day's work at orchard.stet's limits, which is 1.2 billion.
-import ./crop { Tally }
-import ./orchard { Headcount, Orchard, Pickers, full_bin }
-import ./outcome { Bill, Outcome, Week }
+// The lanes use `+%` and `wrap` only to keep overflow tests out of the vector loops, and nothing
+// wraps. The largest number is a batch's lost fruit at orchard.stet's limits, which fits a u64.
+import hint
+import ./calendar { Calendar, Day }
 import ./crew_tree { CrewTree }
-import ./rows { lane_count }
+import ./crop { Tally }
+import ./orchard { Orchard, full_bin }
+import ./outcome { Bill, Outcome, Week }
+import ./rows { Row, Whole, any_lane, greater, lane_count, lesser, row_of }
 import ./season { Season }
-import ./turnover { Census, Turnover, usual_stays }
-
-// One number for each season.
-type Row = [i32; lane_count]
-
-const zeros: Row = [0; lane_count]
+import ./turnover { Census, Turnover }
 
 // Seasons that are laid out for the lanes. That's done once, and serves every plan.
-pub type Batch {
-  size: Size,           // The lanes after these repeat a season, and are never read.
-  is_rainy: List<Row>,  // by day
-  ranks: List<Rank>,
-  ripe_ranks: List<Span>,  // by day: outside this span, no lane has a ripe block
+pub type Batch<N: Whole> {
+  size: Size,  // The lanes after these are never read.
+  calendar: Calendar<N>,
   turnover: Turnover,
 }
 
-// Each lane's nth most urgent block. A season's order never changes, so sorting each lane's blocks
-// beforehand turns "find the most urgent" into one pass down the ranks, with no gathers.
-type Rank { block: Row, bins: Row, first_day: Row, last_day: Row }
-
-type Span { start: Size, end: Size }
-
-pub fn Batch.new(orchard: Orchard, seasons: [Season]) -> Batch {
+pub fn Batch.new(orchard: Orchard, seasons: [Season]) -> Batch<N> {
   require 1 <= seasons.size <= lane_count
 
-  days = 7 * orchard.weeks()
-  var is_rainy = List.filled(days, zeros), turnover_keys = [u32(0); lane_count]
-  var ranks = List.filled(orchard.blocks.size, Rank {
-    block: zeros,
-    bins: zeros,
-    first_day: zeros,
-    last_day: zeros,
-  })
-
-  for lane in 0..lane_count {
-    season = seasons[lane % seasons.size]
-    turnover_keys[lane] = season.turnover_key
-    for day, is_wet in season.is_rainy { is_rainy[day][lane] = i32(is_wet) }
-    for position, at in season.blocks_by_urgency(orchard.blocks) {
-      edit rank = ranks[position]
-      rank.block[lane] = i32(at)
-      rank.bins[lane] = i32(orchard.blocks[at].bins)
-      rank.first_day[lane] = i32(season.windows[at].first)
-      rank.last_day[lane] = i32(season.windows[at].last)
-    }
-  }
-
-  ripe_ranks = List.filled_by(days, day => ripe_span(ranks, i32(day)))
+  var keys = [u32(0); lane_count]
+  for lane, season in seasons { keys[lane] = season.turnover_key }
   Batch {
     size: seasons.size,
-    is_rainy,
-    ranks,
-    ripe_ranks,
-    turnover: Turnover(orchard, turnover_keys, orchard.most_jobs()),
+    calendar: Calendar<N>(orchard, seasons),
+    turnover: Turnover(orchard, keys, orchard.most_jobs()),
   }
 }
 
-inline fn Rank.is_ripe(self, lane: Int, day: i32) -> Bool {
-  (@first_day[lane] <= day) & (day <= @last_day[lane])
+// The crew that was played last. The next one keeps the weeks that they share, and overwrites the
+// rest. One harvest serves for one batch after another.
+type Harvest<N: Whole> {
+  census: Census,
+  mornings: List<Row<N>>,   // the backlog that each working day starts with
+  practice: List<Row<N>>,   // by week: the pace that it adds to a learner's
+  totals: List<Totals<N>>,  // by the weeks played
+  bounds: List<Row<N>>,     // scratch space for the calendar
 }
 
-fn ripe_span(ranks: [Rank], day: i32) -> Span {
-  var start: Size? = none, end: Size = 0
-  for position, rank in ranks {
-    for lane in 0..lane_count {
-      if rank.is_ripe(lane, day) { (start, end) = (start else position, position + 1) }
-    }
+type Totals<N: Whole> { paid_hours: Row<N>, hires: Row<N>, lost_value: Row<u64> }
+
+fn Harvest.new(orchard: Orchard, tree: CrewTree) -> Harvest<N> {
+  days = tree.weeks * orchard.terms.days_per_week
+  zeros = row_of<N>(0)
+  Harvest {
+    census: Census(tree),
+    mornings: List.filled(days + 1, zeros),
+    practice: List.filled(tree.weeks, zeros),
+    totals: List.filled(tree.weeks + 1, Totals {
+      paid_hours: zeros,
+      hires: zeros,
+      lost_value: [0; lane_count],
+    }),
+    bounds: List.filled(days, zeros),
   }
-
-  Span { start: start else end, end }
 }
 
-type WeekRows {
-  pickers: Row = zeros,
-  hires: Row = zeros,
-  bins_picked: Row = zeros,
-  days_picked: Row = zeros,
-  worked_hours: Row = zeros,
-  paid_hours: Row = zeros,
+// The orchard's settings, in the lanes' kind of number.
+type Rates<N: Whole> {
+  full_pace: N,
+  to_learn: N,
+  daily_gain: N,
+  guaranteed_hours: N,
+  days_per_week: Int where 1 <= it <= 7,
+}
+
+fn Rates.new(orchard: Orchard) -> Rates<N> {
+  pickers = orchard.pickers
+  Rates {
+    full_pace: N.from_count(i32(pickers.full_pace())),
+    to_learn: N.from_count(i32(pickers.full_pace() - pickers.starting_pace())),
+    daily_gain: N.from_count(i32(pickers.daily_gain())),
+    guaranteed_hours: N.from_count(i32(orchard.terms.guaranteed_hours)),
+    days_per_week: orchard.terms.days_per_week,
+  }
 }
 
 // The whole crew's pace after 0 to 6 more days of picking.
-type Paces = [Row; 7]
+type Paces<N> = [Row<N>; 7]
 
-// The crew that was played last. The next one keeps the weeks that they share.
-type Harvest {
-  census: Census,
-  unpicked: List<List<Row>>,  // by the weeks played, and then by rank
-  weeks: List<WeekRows> = [],
+// A week, as it's being played.
+type WeekRows<N: Whole> {
+  pickers: Row<N>,
+  hires: Row<N>,
+  backlog: Row<N>,
+  part_bin: Row<N>,
+  practice: Row<N>,
+  bins_picked: Row<N>,
+  worked_hours: Row<N>,
+  paid_hours: Row<N>,
 }
 
-fn Batch.start(self, tree: CrewTree) -> Harvest {
-  var census = Census(tree)
-  census.restart(tree, @turnover)
-  Harvest { census, unpicked: [@ranks.map(rank => rank.bins)] }
-}
-
-simd fn Batch.play(
+// `on_loss` gets the position of one of the calendar's dues, and the bins that it loses.
+inline fn Batch.play_week(
   self,
-  orchard: Orchard,
+  rates: Rates<N>,
   tree: CrewTree,
-  branch: crew_tree.Branch,
-  edit harvest: Harvest,
-) {
-  terms = orchard.terms
-  guaranteed_hours = i32(terms.guaranteed_hours)
-  harvest.weeks.truncate(branch.first_week)
-  harvest.unpicked.truncate(branch.first_week + 1)
-  for roster in branch.rosters {
-    week = harvest.weeks.size
-    var unpicked = harvest.unpicked[week], totals = WeekRows {}, part_bin = zeros
-    stayers = harvest.census.count(tree, @turnover, roster)
-    for k in 0..lane_count {
-      totals.pickers[k] = i32(stayers[0][k])
-      totals.hires[k] = i32(stayers[0][k] - stayers[1][k])
-    }
-
-    var paces = find_paces(orchard.pickers, stayers, harvest.weeks)
-      else find_paces(
-        orchard.pickers,
-        harvest.census.count_all(tree, @turnover, roster, week),
-        harvest.weeks,
-      )
-      else panic("nobody was hired before the first week")
-    for day in 7 * week..7 * week + terms.days_per_week {
-      (picked, hours) =
-        @pick_for_day(day, terms.hours_per_day, paces[0], edit part_bin, edit unpicked)
-      for k in 0..lane_count {
-        totals.bins_picked[k] +%= picked[k]
-        totals.days_picked[k] +%= i32(hours[k] > 0)
-        totals.worked_hours[k] +%= hours[k]
-      }
-
-      for ahead in 0..6 {
-        for k in 0..lane_count {
-          paces[ahead][k] = if hours[k] > 0 { paces[ahead + 1][k] } else { paces[ahead][k] }
-        }
-      }
-    }
-
-    for k in 0..lane_count {
-      totals.paid_hours[k] = max(totals.worked_hours[k], guaranteed_hours)
-    }
-
-    harvest.weeks.push(totals)
-    harvest.unpicked.push(unpicked)
+  number: Size,
+  roster: u32,
+  edit harvest: Harvest<N>,
+  on_loss: fn(Size, Row<u32>),
+) -> WeekRows<N> {
+  stayers = harvest.census.count(tree, @turnover, roster)
+  zeros = row_of<N>(0)
+  var paces = [zeros; 7]
+  if not find_paces(rates, stayers, harvest.practice[..number], edit paces) {
+    hint.cold_path()
+    all_stayers = harvest.census.count_all(tree, @turnover, roster, number)
+    _ = find_paces(rates, all_stayers, harvest.practice[..number], edit paces)
   }
+
+  first_day = number * rates.days_per_week
+  var week = WeekRows {
+    pickers: zeros,
+    hires: zeros,
+    backlog: harvest.mornings[first_day],
+    part_bin: zeros,
+    practice: zeros,
+    bins_picked: zeros,
+    worked_hours: zeros,
+    paid_hours: zeros,
+  }
+
+  var lost_value = harvest.totals[number].lost_value
+  for weekday, day in @calendar.days[first_day..first_day + rates.days_per_week] {
+    week.pick_for_day(rates, day, edit paces)
+    week.backlog = @calendar.spoil(
+      day,
+      week.backlog,
+      harvest.mornings,
+      edit harvest.bounds,
+      (due, bins, value) => {
+        for k in 0..lane_count { lost_value[k] +%= u64(bins[k]) * u64(value[k]) }
+        on_loss(due, bins)
+      },
+    )
+
+    harvest.mornings[first_day + weekday + 1] = week.backlog
+  }
+
+  var paid_hours = harvest.totals[number].paid_hours, hires = harvest.totals[number].hires
+  for k in 0..lane_count {
+    week.pickers[k] = N.from_count(stayers[0][k])
+    week.hires[k] = N.from_count(stayers[0][k] -% stayers[1][k])
+    week.paid_hours[k] = greater(week.worked_hours[k], rates.guaranteed_hours)
+    paid_hours[k] = week.pickers[k].mul_add(week.paid_hours[k], paid_hours[k])
+    hires[k] += week.hires[k]
+  }
+
+  harvest.practice[number] = week.practice
+  harvest.totals[number + 1] = Totals { paid_hours, hires, lost_value }
+  week
 }
 
-// Takes what each week's hires still have to learn off a crew at full speed. It's none if pickers
-// who have stayed longer than `stayers` tells apart may still be learning.
-inline fn find_paces(pickers: Pickers, stayers: [rows.Row<u32>], past: [WeekRows]) -> Paces? {
-  full_pace = i32(pickers.full_pace())
-  gain = i32(pickers.daily_gain())
-  var top_pace = zeros, to_learn = [full_pace - i32(pickers.starting_pace()); lane_count]
-  for k in 0..lane_count { top_pace[k] = i32(stayers[0][k]) *% full_pace }
+// Takes what each week's hires still have to learn off a crew at full speed. Returns false if
+// pickers who have stayed longer than `stayers` tells apart may still be learning.
+inline fn find_paces<N: Whole>(
+  rates: Rates<N>,
+  stayers: [Row<i32>],
+  practice: [Row<N>],
+  edit paces: Paces<N>,
+) -> Bool {
+  var to_learn = [rates.to_learn; lane_count], top_pace = row_of<N>(0)
+  for k in 0..lane_count { top_pace[k] = N.from_count(stayers[0][k]) * rates.full_pace }
 
-  var paces: Paces = [top_pace; 7]
+  paces = [top_pace; 7]
   for ago in 0..stayers.size - 1 {
-    var hired = zeros
-    for k in 0..lane_count { hired[k] = i32(stayers[ago][k] - stayers[ago + 1][k]) }
+    var minus_hired = row_of<N>(0), shortfall = copy to_learn
+    for k in 0..lane_count {
+      minus_hired[k] = N.from_count(stayers[ago + 1][k] -% stayers[ago][k])
+    }
+
     for ahead in 0..7 {
       for k in 0..lane_count {
-        paces[ahead][k] -%= hired[k] *% max(to_learn[k] -% i32(ahead) *% gain, 0)
+        paces[ahead][k] = minus_hired[k].mul_add(greater(shortfall[k], 0), paces[ahead][k])
+        shortfall[k] -= rates.daily_gain
       }
     }
 
-    if ago == past.size { return paces }
-    practice = past[past.size - 1 - ago].days_picked
-    for k in 0..lane_count { to_learn[k] -%= practice[k] *% gain }
-    if to_learn.all(pace => pace <= 0) { return paces }
+    if ago == practice.size { return true }
+    learned = practice[practice.size - 1 - ago]
+    for k in 0..lane_count { to_learn[k] -= learned[k] }
+    if not any_lane(k => to_learn[k] > 0) { return true }
   }
 
-  none
+  false
 }
 
-// Shares a whole day's bins among the ripe blocks, and returns the bins picked and the hours begun.
-inline fn Batch.pick_for_day(
-  self,
-  day: Size,
-  hours_per_day: Size,
-  pace: Row,
-  edit part_bin: Row,
-  edit unpicked: [Row],
-) -> (Row, Row) {
-  today = i32(day)
-  full_day = i32(hours_per_day)
-  is_rainy = @is_rainy[day]
-  var capacity = zeros
+// As a float this is a hair over a thousandth, so a bin that's exactly full isn't rounded away.
+const bins_per_work = 0.001
+
+inline fn WeekRows.pick_for_day(edit self, rates: Rates<N>, day: Day<N>, edit paces: Paces<N>) {
   for k in 0..lane_count {
-    capacity[k] = if is_rainy[k] != 0 { 0 } else { (part_bin[k] +% pace[k] *% full_day) / full_bin }
-  }
+    pace = paces[0][k]
+    ripe = @backlog[k] + day.ripening[k]
+    work = pace.mul_add(day.dry_hours[k], @part_bin[k])
+    capacity = (work * bins_per_work).rounded_down()
+    is_out = work > @part_bin[k]
+    is_picking = is_out & (ripe > 0)
+    hours_to_finish = (ripe.mul_add(full_bin, -@part_bin[k]) / pace).rounded_up()
+    hours = lesser(hours_to_finish, day.dry_hours[k])
 
-  var picked = zeros, ripe_left = zeros
-  span = @ripe_ranks[day]
-  for position in span.start..span.end {
-    rank = @ranks[position]
-    var left = unpicked[position]
-    for k in 0..lane_count {
-      ripe = if rank.is_ripe(k, today) { left[k] } else { 0 }
-      taken = min(ripe, capacity[k] -% picked[k])
-      left[k] -%= taken
-      picked[k] +%= taken
-      ripe_left[k] +%= ripe -% taken
-    }
-
-    unpicked[position] = left
-  }
-
-  // Lanes can't divide by the pace, so count the hours that began with work still to do.
-  var hours = zeros, work = copy part_bin
-  for _ in 0..hours_per_day {
-    for k in 0..lane_count {
-      hours[k] +%= i32((ripe_left[k] > 0) | (work[k] < picked[k] *% full_bin))
-      work[k] +%= pace[k]
+    @worked_hours[k] = if is_picking { @worked_hours[k] + hours } else { @worked_hours[k] }
+    @practice[k] = if is_picking { @practice[k] + rates.daily_gain } else { @practice[k] }
+    @part_bin[k] = if is_out & (ripe <= capacity) { 0 } else { capacity.mul_add(-full_bin, work) }
+    @bins_picked[k] += lesser(ripe, capacity)
+    @backlog[k] = greater(ripe - capacity, 0)
+    for ahead in 0..6 {
+      paces[ahead][k] = if is_picking { paces[ahead + 1][k] } else { paces[ahead][k] }
     }
   }
-
-  for k in 0..lane_count {
-    is_out = (is_rainy[k] == 0) & (pace[k] > 0)
-    unfinished = if ripe_left[k] > 0 { work[k] -% picked[k] *% full_bin } else { 0 }
-    part_bin[k] = if is_out { unfinished } else { part_bin[k] }
-    hours[k] = if is_out { hours[k] } else { 0 }
-  }
-
-  (picked, hours)
 }
 
-// How each of the batch's seasons ends with `crew[week]` jobs in each week.
-pub fn Batch.outcomes(self, orchard: Orchard, crew: [Headcount]) -> List<Outcome> {
-  tree = CrewTree(crew.size, [crew])
-  var harvest = @start(tree)
-  @play(orchard, tree, tree.branches[0], edit harvest)
-  List.filled_by(@size, lane => {
-    var blocks = List.filled(@ranks.size, Tally {})
-    for position, rank in @ranks {
-      left = Int(harvest.unpicked[harvest.weeks.size][position][lane])
-      picked = rank.bins[lane] - left
-      has_closed = rank.last_day[lane] < 7 * crew.size
-      blocks[rank.block[lane]] = if has_closed {
-        Tally { picked, spoiled: left }
-      } else {
-        Tally { picked, on_tree: left }
+// For each of the tree's crews, what all of the batches' seasons cost together.
+pub simd fn bills<N: Whole>(orchard: Orchard, batches: [Batch<N>], tree: CrewTree) -> List<Bill> {
+  rates = Rates<N>(orchard)
+  var harvest = Harvest<N>(orchard, tree), sums = List.filled(tree.branches.size, Bill {})
+  for batch in batches {
+    harvest.census.restart(tree, batch.turnover)
+    harvest.totals[0].lost_value = batch.calendar.missed_value
+    for branch in tree.branches {
+      for later, roster in branch.rosters {
+        _ = batch.play_week(
+          rates,
+          tree,
+          branch.first_week + later,
+          roster,
+          edit harvest,
+          (_, _) => {},
+        )
       }
-    }
 
-    Outcome { blocks, weeks: harvest.weeks.map(week => week.in_lane(lane)) }
-  })
-}
-
-// For each of the tree's crews, the sum of those outcomes' bills, without the work of building
-// them.
-pub fn Batch.bills(self, orchard: Orchard, tree: CrewTree) -> List<Bill> {
-  var harvest = @start(tree), bills = List.filled(tree.branches.size, Bill {})
-  for branch in tree.branches {
-    @play(orchard, tree, branch, edit harvest)
-    bills[branch.crew] = @bill(orchard, harvest)
-  }
-
-  bills
-}
-
-fn Batch.bill(self, orchard: Orchard, harvest: Harvest) -> Bill {
-  var lost_fruit: i128 = 0, paid_hours = 0, hires = 0
-  for position, rank in @ranks {
-    for lane in 0..@size {
-      value = orchard.blocks[rank.block[lane]].bin_value
-      lost_fruit += Int(harvest.unpicked[harvest.weeks.size][position][lane]) * value.units
+      sums[branch.crew].add(harvest.totals[tree.weeks].bill(orchard, batch.size))
     }
   }
 
-  for week in harvest.weeks {
-    for lane in 0..@size {
-      paid_hours += Int(week.pickers[lane]) * week.paid_hours[lane]
-      hires += week.hires[lane]
-    }
+  sums
+}
+
+inline fn Totals.bill(self, orchard: Orchard, season_count: Size) -> Bill {
+  var lost_fruit: u64 = 0, paid_hours: u32 = 0, hires: u32 = 0
+  for k in 0..lane_count {
+    lost_fruit +%= if k < season_count { @lost_value[k] } else { 0 }
+  }
+
+  for k in 0..lane_count {
+    (hours, hired) = (@paid_hours[k].to_count(), @hires[k].to_count())
+    paid_hours +%= if k < season_count { hours } else { 0 }
+    hires +%= if k < season_count { hired } else { 0 }
   }
 
   Bill {
     lost_fruit,
-    wages: i128(paid_hours) * orchard.terms.hourly_wage.units,
-    hiring: i128(hires) * orchard.terms.cost_per_hire.units,
+    wages: Int(paid_hours) * orchard.terms.hourly_wage.units,
+    hiring: Int(hires) * orchard.terms.cost_per_hire.units,
   }
+}
+
+// How each of the batch's own `seasons` ends with the tree's only crew.
+pub simd fn Batch.outcomes(
+  self,
+  orchard: Orchard,
+  seasons: [Season],
+  tree: CrewTree,
+) -> List<Outcome> {
+  require seasons.size == @size, tree.branches.size == 1
+
+  rates = Rates<N>(orchard)
+  var harvest = Harvest<N>(orchard, tree), weeks = List<WeekRows<N>>()
+  var lost = orchard.blocks.map(block => [u32(block.bins); lane_count])
+  for at, due in @calendar.dues {
+    for lane, block in @calendar.due_blocks[at] {
+      lost[block][lane] -= N.unpack(due.bins[lane]).to_count()
+    }
+  }
+
+  harvest.census.restart(tree, @turnover)
+  for number, roster in tree.branches[0].rosters {
+    weeks.push(@play_week(rates, tree, number, roster, edit harvest, (due, bins) => {
+      for lane, block in @calendar.due_blocks[due] { lost[block][lane] += bins[lane] }
+    }))
+  }
+
+  List.filled_by(@size, lane => {
+    blocks = List.filled_by(orchard.blocks.size, at => {
+      left = Int(lost[at][lane])
+      picked = orchard.blocks[at].bins - left
+      has_closed = seasons[lane].windows[at].last < 7 * tree.weeks
+      if has_closed { Tally { picked, spoiled: left } } else { Tally { picked, on_tree: left } }
+    })
+
+    Outcome { blocks, weeks: weeks.map(week => week.in_lane(lane)) }
+  })
 }
 
 fn WeekRows.in_lane(self, lane: Int) -> Week {
   Week {
-    pickers: @pickers[lane],
-    hires: @hires[lane],
-    bins_picked: @bins_picked[lane],
-    worked_hours: @worked_hours[lane],
-    paid_hours: @paid_hours[lane],
+    pickers: @pickers[lane].to_count(),
+    hires: @hires[lane].to_count(),
+    bins_picked: @bins_picked[lane].to_count(),
+    worked_hours: @worked_hours[lane].to_count(),
+    paid_hours: @paid_hours[lane].to_count(),
   }
 }

@@ -1,5 +1,5 @@
 import sim
-import ./orchard { Plan }
+import ./orchard { Headcount, Plan, Price, Weather }
 import ./plain
 import ./samples { any_crew, any_orchard, block, steady }
 
@@ -10,15 +10,22 @@ fn with_plans(take orchard: Orchard, crews: [List<Headcount>]) -> Orchard {
 fn expect_plain_results(given: Orchard, crews: [List<Headcount>], seed: Int, season_count: Size) {
   orchard = with_plans(given, crews)
   seasons = List.filled_by(season_count, number => Season.draw(orchard, seed, number))
-  batch = Batch(orchard, seasons)
-  bills = batch.bills(orchard, CrewTree(orchard.weeks(), crews))
-  for at, crew in crews {
-    expected = seasons.map(season => plain.play(orchard, season, crew))
-    expect batch.outcomes(orchard, crew) == expected
+  expected = crews.map(crew => seasons.map(season => plain.play(orchard, season, crew)))
+  expect_results<F64>(orchard, seasons, expected)
+  if calendar.fits_f32(orchard) { expect_results<F32>(orchard, seasons, expected) }
+}
+
+fn expect_results<N: Whole>(orchard: Orchard, seasons: [Season], by_plan: [List<Outcome>]) {
+  batches = [Batch<N>(orchard, seasons)]
+  crews = orchard.plans.map(plan => plan.crew)
+  sums = bills(orchard, batches, CrewTree(orchard.weeks(), crews))
+  for at, expected in by_plan {
+    expect batches[0].outcomes(orchard, seasons, CrewTree(orchard.weeks(), crews[at..at + 1]))
+      == expected
 
     var bill = Bill {}
     for it in expected { bill.add(it.bill(orchard)) }
-    expect bills[at] == bill
+    expect sums[at] == bill
   }
 }
 
@@ -64,6 +71,44 @@ test "the lanes match the plain run when beginners learn on all seven days of a 
   expect_plain_results(orchard, [[2, 3, 3]], 1, 1)
 }
 
+test "the lanes match the plain run when long and short windows nest, and fruit spoils" (
+  seed: Int,
+) {
+  var orchard = steady(3, List.filled_by(12, _ => {
+    first = Sim.below(20)
+    block(1 + Sim.below(60), first, first + Sim.below(10), Price.units(Sim.below(500)))
+  }))
+
+  orchard.weather = Weather { rain_percent_by_week: [20, 40, 30], shift_days: 3 }
+  expect_plain_results(orchard, [any_crew(orchard)], seed, 4)
+}
+
+test "an F32 is used up to the most ripe bins that its tables hold, and no further" {
+  extra = each(0, 1)
+  var orchard = steady(2, [block(65_000, 0, 3), block(535 + extra, 4, 9)])
+  expect calendar.fits_f32(orchard)
+  orchard.blocks[1].shift_days = 1
+  expect calendar.fits_f32(orchard) == (extra == 0)
+  expect_plain_results(orchard, [[0, 3], [900, 1]], 1, 8)
+}
+
+test "an F32 is used up to the most work in a day that it rounds rightly, and no further" {
+  var orchard = steady(2, [block(60_000, 0, 13)])
+  orchard.terms.hours_per_day = 23
+  orchard.pickers.full_bins_per_hour = 9.856
+  orchard.pickers.starting_bins_per_hour = 9.856
+  orchard.beds = each(37, 38)
+  expect calendar.fits_f32(orchard) == (orchard.beds == 37)
+  expect_plain_results(orchard, [[37, 37]], 1, 1)
+}
+
+test "up to that limit, work is rounded down to whole bins exactly" {
+  for bins in 1..=(1 << 23) / full_bin {
+    expect (F32(bins * full_bin) * bins_per_work).floor() == F32(bins)
+    expect (F32(bins * full_bin - 1) * bins_per_work).floor() == F32(bins - 1)
+  }
+}
+
 test "nothing wraps with the largest and fastest crew on the longest day" {
   var orchard = steady(1, List.filled(each(8, 9), block(1_000_000, 0, 9, bin_value: 10_000_000)))
   orchard.terms.days_per_week = 7
@@ -77,7 +122,8 @@ test "a lane works and picks only when a ripe block has a dry working day" (seed
   orchard = any_orchard()
   season = Season.draw(orchard, seed, 0)
   crew = any_crew(orchard)
-  outcome = Batch(with_plans(orchard, [crew]), [season]).outcomes(orchard, crew)[0]
+  outcome = Batch<F32>(with_plans(orchard, [crew]), [season])
+    .outcomes(orchard, [season], CrewTree(crew.size, [crew]))[0]
   dry_days = List
     .filled_by(7 * orchard.weeks(), day => day)
     .filter(day => not season.is_rainy[day] and day % 7 < orchard.terms.days_per_week)

@@ -1,6 +1,55 @@
 // The vectors that the lanes compute with.
+import masks
 
 pub const lane_count = 16
 
 // One value for each season.
 pub type Row<T> = [T; lane_count]
+
+pub inline fn any_lane(holds: fn(masks.Lane16) -> Bool) -> Bool { masks.bitmask_x16(holds) != 0 }
+
+// A float that holds whole numbers, exactly. Vectors can divide floats but not integers, and they
+// multiply them faster too. calendar.stet says which orchards an F32 is wide enough for.
+pub trait Whole: Float + Ordered {
+  type Packed: Plain  // a number of bins, as it's kept in a table
+
+  pack(bins: u32) -> Self.Packed uses nothing
+  unpack(bins: Self.Packed) -> Self uses nothing
+  from_count(count: i32) -> Self uses nothing
+  to_count(self) -> u32 uses nothing
+  rounded_down(self) -> Self uses nothing
+  rounded_up(self) -> Self uses nothing
+}
+
+pub F32 is Whole {
+  Packed = u16
+
+  fn pack(bins: u32) -> u16 { u16(bins) }
+  fn unpack(bins: u16) -> F32 { F32(bins) }
+  fn from_count(count: i32) -> F32 { F32(count) }
+  fn to_count(self) -> u32 { u32(i32(self)) }
+  fn rounded_down(self) -> F32 { @floor() }
+  fn rounded_up(self) -> F32 { @ceil() }
+}
+
+pub F64 is Whole {
+  Packed = u32
+
+  fn pack(bins: u32) -> u32 { bins }
+  fn unpack(bins: u32) -> F64 { F64(bins) }
+  fn from_count(count: i32) -> F64 { F64(count) }
+  fn to_count(self) -> u32 { u32(i32(self)) }
+  fn rounded_down(self) -> F64 { @floor() }
+  fn rounded_up(self) -> F64 { @ceil() }
+}
+
+pub inline fn row_of<N: Whole>(number: Int) -> Row<N> { [N.from_count(i32(number)); lane_count] }
+
+// Each of these is one instruction, where `min` and `max` would also look for NaNs.
+pub inline fn lesser<N: Whole>(one: N, other: N) -> N {
+  if one < other { one } else { other }
+}
+
+pub inline fn greater<N: Whole>(one: N, other: N) -> N {
+  if one > other { one } else { other }
+}

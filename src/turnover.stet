@@ -13,6 +13,7 @@ type Jobs = Row<u32>
 
 const no_jobs: Jobs = [0; lane_count]
 const all_jobs: Jobs = [0xffff_ffff; lane_count]
+const nobody: Row<i32> = [0; lane_count]
 
 // Whose picker would stay on after each week, in one batch's seasons.
 pub type Turnover {
@@ -43,7 +44,7 @@ pub simd fn Turnover.new(orchard: Orchard, keys: Row<u32>, most_jobs: Headcount)
 pub const usual_stays = 6
 
 // How many pickers were hired at least 0, 1, 2 and so on weeks ago.
-pub type Stayers = [Row<u32>; usual_stays]
+pub type Stayers = [Row<i32>; usual_stays]
 
 // The head counts for a tree's rosters. One census serves for one batch after another.
 pub type Census {
@@ -63,7 +64,7 @@ pub fn Census.new(tree: CrewTree) -> Census {
 
   var stayers = List<Stayers>()
   stayers.reserve(tree.rosters.size)
-  stayers.push([no_jobs; usual_stays])
+  stayers.push([nobody; usual_stays])
   Census { filled: List.filled(size, all_jobs), origins, stayers }
 }
 
@@ -121,8 +122,8 @@ pub simd fn Census.count_all(
   turnover: Turnover,
   number: u32,
   week: Size,
-) -> List<Row<u32>> {
-  var stayers = List.filled(week + 2, no_jobs), at = number
+) -> List<Row<i32>> {
+  var stayers = List.filled(week + 2, nobody), at = number
   while at != 0 {
     @add_newest(tree, turnover, tree.rosters[at], edit stayers)
     at = tree.rosters[at].older
@@ -137,7 +138,7 @@ inline fn Census.add_newest(
   tree: CrewTree,
   turnover: Turnover,
   roster: Roster,
-  edit stayers: [Row<u32>],
+  edit stayers: [Row<i32>],
 ) {
   weeks_open = Int(roster.week) - roster.opened
   for word in roster.start_word()..roster.end_word() {
@@ -147,7 +148,7 @@ inline fn Census.add_newest(
     for ago in 0..stayers.size {
       filled = @filled[filled_at - ago]
       for k in 0..lane_count {
-        stayers[ago][k] +%= u32((filled[k] & stayed[k]).count_ones())
+        stayers[ago][k] +%= i32((filled[k] & stayed[k]).count_ones())
       }
 
       if ago == weeks_open { break }
