@@ -16,15 +16,22 @@ pub type Calendar<N: Whole> {
   pub readonly dues: List<Due<N>>,
   pub readonly due_blocks: List<Row<u16>>,  // each due's position in the orchard
   pub readonly missed_value: Row<u64>,      // of blocks that aren't ripe on any working day
-  ripened_since: List<Row<N.Packed>>,
+  evenings: List<Evening<N>>,               // by day
+  ripened_since: List<[Row<N.Packed>; stride]>,
 }
 
-// A day's "lasting" bins are those that have ripened by then, and fall due on a later day.
+// Mornings are looked back on this many at a time.
+pub const stride = 8
+
 pub type Day<N: Whole> {
   pub readonly ripening: Row<N>,
   pub readonly dry_hours: Row<N>,
-  safe_backlog: Row<N>,  // Up to this, nothing can spoil.
-  lasting: Row<N.Packed>,
+  pub readonly safe_backlog: Row<N>,  // Up to this, nothing can spoil.
+}
+
+// The rest of a day, for when something may spoil.
+type Evening<N: Whole> {
+  lasting: Row<N.Packed>,  // the bins that have ripened by now, and fall due on a later day
   dues: Span,
   // The lasting bins that have ripened since each of the mornings that can matter.
   ripened_since: Span,
@@ -95,8 +102,18 @@ pub simd fn Calendar.new(orchard: Orchard, seasons: [Season]) -> Calendar<N> {
   }
 
   due_count = drafts.sum(draft => draft.dues.size)
-  var calendar = Calendar<N> { days: [], dues: [], due_blocks: [], missed_value, ripened_since: [] }
+  var calendar = Calendar<N> {
+    days: [],
+    dues: [],
+    due_blocks: [],
+    missed_value,
+    evenings: [],
+    ripened_since: [],
+  }
+
   calendar.days.reserve(day_count)
+  calendar.evenings.reserve(day_count)
+  calendar.ripened_since.reserve(day_count)
   calendar.dues.reserve(due_count)
   calendar.due_blocks.reserve(due_count)
   var lasting = Lasting { by_day: drafts.map(draft => draft.ripening) }
@@ -130,7 +147,11 @@ inline fn Draft.add_due(edit self, lane: Size, at: Size, block: Block, first_day
 }
 
 // The bins that aren't due yet: by the day that they ripen, and the sum of those that have.
-type Lasting { by_day: List<Row<u32>>, ripe: Row<u32> = [0; lane_count] }
+type Lasting {
+  by_day: List<Row<u32>>,
+  ripe: Row<u32> = [0; lane_count],
+  since: List<Row<u32>> = [],
+}
 
 // Adds the last of these days.
 inline fn Calendar.add_day(edit self, drafts: [Draft], edit lasting: Lasting) {
@@ -153,12 +174,12 @@ inline fn Calendar.add_day(edit self, drafts: [Draft], edit lasting: Lasting) {
   // urgent was already ripe.
   var since = [u32(0); lane_count], safe = copy lasting.ripe, is_open = copy draft.due_counts
   var first_morning = drafts.size
-  start = @ripened_since.size
+  lasting.since.clear()
   while not draft.dues.is_empty() {
     first_morning -= 1
     (ripened, kept) = (drafts[first_morning].ripening, lasting.by_day[first_morning])
     matters =
-      @ripened_since.size > start or any_lane(k => (is_open[k] > 0) & (kept[k] < ripened[k]))
+      not lasting.since.is_empty() or any_lane(k => (is_open[k] > 0) & (kept[k] < ripened[k]))
     for k in 0..lane_count {
       since[k] += kept[k]
       safe[k] = if is_open[k] > 0 { since[k] } else { safe[k] }
@@ -166,49 +187,60 @@ inline fn Calendar.add_day(edit self, drafts: [Draft], edit lasting: Lasting) {
     }
 
     if first_morning <= oldest_due and since == lasting.ripe { break }
-    if matters { @ripened_since.push(packed<N>(since)) }
+    if matters { lasting.since.push(since) }
   }
 
-  @ripened_since[start..].reverse()
+  padding = lasting.since.size.round_up(stride) - lasting.since.size
+  lasting.since.grow_by(padding, lasting.ripe)
+  lasting.since.reverse()
+  start = @ripened_since.size
+  for rows in lasting.since.chunks(stride) {
+    @ripened_since.push(arrays.filled_by(at => packed<N>(rows[at])))
+  }
+
   @days.push(Day {
     ripening: arrays.map(draft.ripening, bins => N.from_count(i32(bins))),
     dry_hours: arrays.map(draft.dry_hours, hours => N.from_count(hours)),
     safe_backlog: arrays.map(safe, bins => N.from_count(i32(bins))),
+  })
+
+  @evenings.push(Evening {
     lasting: packed<N>(lasting.ripe),
     dues,
     ripened_since: Span { start: u32(start), end: u32(@ripened_since.size) },
-    first_morning: u16(min(first_morning + 1, drafts.size)),
+    first_morning: u16(stride + first_morning + 1 - padding),
   })
 }
 
 inline fn packed<N: Whole>(bins: Row<u32>) -> Row<N.Packed> { arrays.map(bins, it => N.pack(it)) }
 
-// The backlog once a day's unpicked dues have spoiled, given each morning's so far. `on_loss` gets
-// a due's position and its lost bins. `bounds` is scratch space, with a row for each day.
+// The backlog once a day's unpicked dues have spoiled. `mornings` has a stride of zeros, and then
+// each morning's backlog so far. `bounds` is scratch space, with a row for each day. `on_loss` gets
+// a due's position, its lost bins and their value.
 pub inline fn Calendar.spoil(
   self,
-  day: Day<N>,
+  day: Size,
   backlog: Row<N>,
   mornings: [Row<N>],
-  edit bounds: [Row<N>],
+  edit bounds: [[Row<N>; stride]],
   on_loss: fn(Size, Row<u32>, Row<u32>),
 ) -> Row<N> {
-  if not any_lane(k => backlog[k] > day.safe_backlog[k]) { return backlog }
-
-  ripened_since = @ripened_since[day.ripened_since.start..day.ripened_since.end]
-  backlogs = mornings[day.first_morning..][..ripened_since.size]
+  evening = @evenings[day]
+  ripened_since = @ripened_since[evening.ripened_since.start..evening.ripened_since.end]
   edit by_morning = bounds[..ripened_since.size]
   var ripened = row_of<N>(0)
-  for k in 0..lane_count { ripened[k] = N.unpack(day.lasting[k]) }
+  for k in 0..lane_count { ripened[k] = N.unpack(evening.lasting[k]) }
   var after_cut = copy ripened
   for at, since in ripened_since {
-    var bound = backlogs[at]
-    for k in 0..lane_count {
-      bound[k] += N.unpack(since[k])
-      after_cut[k] = lesser(after_cut[k], bound[k])
-    }
-
-    by_morning[at] = bound
+    start = evening.first_morning + stride * at
+    backlogs = mornings[start..start + stride]
+    edit stored = by_morning[at]
+    after_cut = least(after_cut, step => {
+      var bound = backlogs[step]
+      for k in 0..lane_count { bound[k] += N.unpack(since[step][k]) }
+      stored[step] = bound
+      bound
+    })
   }
 
   if not any_lane(k => backlog[k] > after_cut[k]) { return backlog }
@@ -216,33 +248,52 @@ pub inline fn Calendar.spoil(
   // Move the cut up past one due after another, until all that spoils is accounted for.
   for k in 0..lane_count { after_cut[k] = lesser(after_cut[k], backlog[k]) }
   unspoiled = after_cut
-  for position in Int(day.dues.start)..Int(day.dues.end) {
+  for position in Int(evening.dues.start)..Int(evening.dues.end) {
     due = @dues[position]
-    var bins = row_of<N>(0), with_due = backlog, lost = [u32(0); lane_count]
+    var bins = row_of<N>(0), with_due = row_of<N>(0), lost = [u32(0); lane_count]
+    var lag = [i32(0); lane_count]
     for k in 0..lane_count {
       bins[k] = N.unpack(due.bins[k])
       ripened[k] += bins[k]
-      with_due[k] = lesser(with_due[k], ripened[k])
+      with_due[k] = lesser(backlog[k], ripened[k])
+      lag[k] = i32(due.first_day[k]) - (i32(evening.first_morning) - stride)
     }
 
-    var lag = [i32(0); lane_count]
-    for k in 0..lane_count { lag[k] = i32(due.first_day[k]) - i32(day.first_morning) }
     for edit stored in by_morning {
-      var bound = stored
-      for k in 0..lane_count {
-        bound[k] = if lag[k] >= 0 { bound[k] + bins[k] } else { bound[k] }
-        with_due[k] = lesser(with_due[k], bound[k])
-        lag[k] -%= 1
-      }
+      with_due = least(with_due, step => {
+        var bound = stored[step]
+        for k in 0..lane_count {
+          bound[k] = if lag[k] >= i32(step) { bound[k] + bins[k] } else { bound[k] }
+        }
 
-      stored = bound
+        stored[step] = bound
+        bound
+      })
+
+      for k in 0..lane_count { lag[k] -%= stride }
     }
 
-    for k in 0..lane_count { lost[k] = (with_due[k] - after_cut[k]).to_count() }
+    for k in 0..lane_count {
+      lost[k] = (with_due[k] - after_cut[k]).to_count()
+      after_cut[k] = with_due[k]
+    }
+
     on_loss(position, lost, due.value)
-    after_cut = with_due
     if not any_lane(k => backlog[k] > after_cut[k]) { break }
   }
 
   unspoiled
+}
+
+// The least of `other` and a stride of rows. They go in pairs, so that few wait for each other.
+inline fn least<N: Whole>(other: Row<N>, row: fn(Size) -> Row<N>) -> Row<N> {
+  early = lesser_row(lesser_row(row(0), row(1)), lesser_row(row(2), row(3)))
+  late = lesser_row(lesser_row(row(4), row(5)), lesser_row(row(6), row(7)))
+  lesser_row(other, lesser_row(early, late))
+}
+
+inline fn lesser_row<N: Whole>(one: Row<N>, other: Row<N>) -> Row<N> {
+  var found = one
+  for k in 0..lane_count { found[k] = lesser(one[k], other[k]) }
+  found
 }

@@ -10,7 +10,8 @@ pub type CrewTree {
   pub readonly branches: List<Branch>,
   // The first is empty, and the rest are in order of first use.
   pub readonly rosters: List<Roster>,
-  pub readonly intakes: List<Intake>,  // by week
+  pub readonly pieces: List<Piece>,
+  pub readonly strands: List<Strand>,
 }
 
 // One crew, from the week in which it leaves the branch before it.
@@ -20,18 +21,24 @@ pub data Branch {
   rosters: List<u32>,  // for that week and each one after it
 }
 
-// A week's jobs: those of an `older` roster, and those from `start` to just before `end`, which
-// have all been open since the week `opened`.
-pub data Roster { older: u32, start: u16, end: u16, week: u8, opened: u8 }
+// A week's jobs: those of an `older` roster, and some that have all been open for `weeks_open`
+// weeks, counting this one.
+pub data Roster { older: u32, first_piece: u32, piece_count: u8, weeks_open: u8 }
 
-// The words that hold all of the jobs that any crew opens in one week.
-pub data Intake { start_word: u8, end_word: u8 }
+// A word of jobs, followed from a week in which they're opened to the end of the harvest. Its weeks
+// are at `in_strands` among all the strands' weeks, and at `in_words` among all the words'.
+pub data Strand { in_strands: u32, in_words: u16, weeks: u8 }
+
+// Some of a strand's jobs.
+pub data Piece { strand: Strand, jobs: u32 }
+
+// What makes two rosters the same. The newest jobs go from `start` to just before `end`.
+type RosterKey { older: u32, start: u16, end: u16, week: u8, opened: u8 }
 
 pub fn CrewTree.new(weeks: Size, crews: [List<Headcount>]) -> CrewTree {
   require crews.all(crew => crew.size == weeks)
 
-  var numbers = Map<Roster, u32>(), branches = List<Branch>()
-  numbers[Roster { older: 0, start: 0, end: 0, week: 0, opened: 0 }] = 0
+  var numbers = Map<RosterKey, u32>(), branches = List<Branch>()
   order = List.filled_by(crews.size, at => at).sorted_by(at => crews[at][..])
   for position, at in order {
     crew = crews[at]
@@ -43,9 +50,17 @@ pub fn CrewTree.new(weeks: Size, crews: [List<Headcount>]) -> CrewTree {
     branches.push(Branch { crew: at, first_week, rosters })
   }
 
-  rosters = numbers.keys()
-  intakes = find_intakes(weeks, rosters[1..])
-  CrewTree { weeks, branches, rosters, intakes }
+  var tree = CrewTree {
+    weeks,
+    branches,
+    rosters: [Roster { older: 0, first_piece: 0, piece_count: 0, weeks_open: 0 }],
+    pieces: [],
+    strands: [],
+  }
+
+  var strands = Map<u16, Strand>()
+  for key, _ in numbers { tree.add_roster(key, edit strands) }
+  tree
 }
 
 fn common_weeks(one: [Headcount], other: [Headcount]) -> Size {
@@ -58,13 +73,13 @@ fn common_weeks(one: [Headcount], other: [Headcount]) -> Size {
 
 // The number of `week`'s roster for the jobs that `crew` ends with. The newest jobs end first, so
 // the newest that are left were opened just after the crew was last smaller.
-fn number_roster(edit numbers: Map<Roster, u32>, week: Size, crew: [Headcount]) -> u32 {
+fn number_roster(edit numbers: Map<RosterKey, u32>, week: Size, crew: [Headcount]) -> u32 {
   end = crew.last() else return 0
   if end == 0 { return 0 }
 
   smaller = crew.find_last_where(headcount => headcount < end)
   (opened, start) = if smaller is some(at) { (at + 1, Int(crew[at])) } else { (0, 0) }
-  roster = Roster {
+  roster = RosterKey {
     older: number_roster(edit numbers, week, crew[..opened]),
     start: u16(start),
     end: u16(end),
@@ -72,22 +87,35 @@ fn number_roster(edit numbers: Map<Roster, u32>, week: Size, crew: [Headcount]) 
     opened: u8(opened),
   }
 
-  next = u32(numbers.size)
+  next = u32(numbers.size + 1)
   numbers.get_or_insert(roster, next)
 }
 
-pub inline fn Roster.start_word(self) -> Size { Int(@start) / word_size }
+fn CrewTree.add_roster(edit self, key: RosterKey, edit strands: Map<u16, Strand>) {
+  first_piece = @pieces.size
+  for word in Int(key.start) / word_size..Int(key.end).ceil_div(word_size) {
+    in_words = u16(word * @weeks + key.opened)
+    strand = strands.get_or_insert_by(in_words, () => {
+      new = Strand { in_strands: u32(@strand_weeks()), in_words, weeks: u8(@weeks - key.opened) }
+      @strands.push(new)
+      new
+    })
 
-pub inline fn Roster.end_word(self) -> Size { (Int(@end) + word_size - 1) / word_size }
-
-fn find_intakes(weeks: Size, rosters: [Roster]) -> List<Intake> {
-  var intakes = List.filled(weeks, Intake { start_word: 0, end_word: 0 })
-  for roster in rosters {
-    edit intake = intakes[roster.opened]
-    start_word = u8(roster.start_word())
-    if intake.end_word == 0 or start_word < intake.start_word { intake.start_word = start_word }
-    intake.end_word = max(intake.end_word, u8(roster.end_word()))
+    start = max(key.start - word * word_size, 0)
+    end = min(key.end - word * word_size, word_size)
+    @pieces.push(Piece { strand, jobs: u32((1 << end) - (1 << start)) })
   }
 
-  intakes
+  @rosters.push(Roster {
+    older: key.older,
+    first_piece: u32(first_piece),
+    piece_count: u8(@pieces.size - first_piece),
+    weeks_open: key.week - key.opened + 1,
+  })
+}
+
+// How many weeks all the strands have together.
+pub fn CrewTree.strand_weeks(self) -> Size {
+  last = @strands.last() else return 0
+  Int(last.in_strands) + last.weeks
 }

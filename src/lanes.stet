@@ -3,7 +3,7 @@
 // The lanes use `+%` and `wrap` only to keep overflow tests out of the vector loops, and nothing
 // wraps. The largest number is a batch's lost fruit at orchard.stet's limits, which fits a u64.
 import hint
-import ./calendar { Calendar, Day }
+import ./calendar { Calendar, Day, stride }
 import ./crew_tree { CrewTree }
 import ./crop { Tally }
 import ./orchard { Orchard, full_bin }
@@ -35,10 +35,10 @@ pub fn Batch.new(orchard: Orchard, seasons: [Season]) -> Batch<N> {
 // rest. One harvest serves for one batch after another.
 type Harvest<N: Whole> {
   census: Census,
-  mornings: List<Row<N>>,   // the backlog that each working day starts with
-  practice: List<Row<N>>,   // by week: the pace that it adds to a learner's
-  totals: List<Totals<N>>,  // by the weeks played
-  bounds: List<Row<N>>,     // scratch space for the calendar
+  mornings: List<Row<N>>,          // the backlog that each working day starts with
+  practice: List<Row<N>>,          // by week: the pace that it adds to a learner's
+  totals: List<Totals<N>>,         // by the weeks played
+  bounds: List<[Row<N>; stride]>,  // scratch space for the calendar
 }
 
 type Totals<N: Whole> { paid_hours: Row<N>, hires: Row<N>, lost_value: Row<u64> }
@@ -48,14 +48,14 @@ fn Harvest.new(orchard: Orchard, tree: CrewTree) -> Harvest<N> {
   zeros = row_of<N>(0)
   Harvest {
     census: Census(tree),
-    mornings: List.filled(days + 1, zeros),
+    mornings: List.filled(stride + days + 1, zeros),
     practice: List.filled(tree.weeks, zeros),
     totals: List.filled(tree.weeks + 1, Totals {
       paid_hours: zeros,
       hires: zeros,
       lost_value: [0; lane_count],
     }),
-    bounds: List.filled(days, zeros),
+    bounds: List.filled(days.ceil_div(stride), [zeros; stride]),
   }
 }
 
@@ -117,7 +117,7 @@ inline fn Batch.play_week(
   var week = WeekRows {
     pickers: zeros,
     hires: zeros,
-    backlog: harvest.mornings[first_day],
+    backlog: harvest.mornings[stride + first_day],
     part_bin: zeros,
     practice: zeros,
     bins_picked: zeros,
@@ -128,18 +128,20 @@ inline fn Batch.play_week(
   var lost_value = harvest.totals[number].lost_value
   for weekday, day in @calendar.days[first_day..first_day + rates.days_per_week] {
     week.pick_for_day(rates, day, edit paces)
-    week.backlog = @calendar.spoil(
-      day,
-      week.backlog,
-      harvest.mornings,
-      edit harvest.bounds,
-      (due, bins, value) => {
-        for k in 0..lane_count { lost_value[k] +%= u64(bins[k]) * u64(value[k]) }
-        on_loss(due, bins)
-      },
-    )
+    if any_lane(k => week.backlog[k] > day.safe_backlog[k]) {
+      week.backlog = @calendar.spoil(
+        first_day + weekday,
+        week.backlog,
+        harvest.mornings,
+        edit harvest.bounds,
+        (due, bins, value) => {
+          for k in 0..lane_count { lost_value[k] +%= u64(bins[k]) * u64(value[k]) }
+          on_loss(due, bins)
+        },
+      )
+    }
 
-    harvest.mornings[first_day + weekday + 1] = week.backlog
+    harvest.mornings[stride + first_day + weekday + 1] = week.backlog
   }
 
   var paid_hours = harvest.totals[number].paid_hours, hires = harvest.totals[number].hires

@@ -21,13 +21,15 @@ pub trait Whole: Float + Ordered {
   rounded_up(self) -> Self uses nothing
 }
 
+// No count is outside the clamp in `to_count`. It's there because it's the conversion that vectors
+// have, where `u32(x)` goes a lane at a time.
 pub F32 is Whole {
   Packed = u16
 
   fn pack(bins: u32) -> u16 { u16(bins) }
   fn unpack(bins: u16) -> F32 { F32(bins) }
   fn from_count(count: i32) -> F32 { F32(count) }
-  fn to_count(self) -> u32 { u32(i32(self)) }
+  fn to_count(self) -> u32 { u32(@to_int_clamped(0, 1 << 30)) }
   fn rounded_down(self) -> F32 { @floor() }
   fn rounded_up(self) -> F32 { @ceil() }
 }
@@ -38,7 +40,7 @@ pub F64 is Whole {
   fn pack(bins: u32) -> u32 { bins }
   fn unpack(bins: u32) -> F64 { F64(bins) }
   fn from_count(count: i32) -> F64 { F64(count) }
-  fn to_count(self) -> u32 { u32(i32(self)) }
+  fn to_count(self) -> u32 { u32(@to_int_clamped(0, 1 << 30)) }
   fn rounded_down(self) -> F64 { @floor() }
   fn rounded_up(self) -> F64 { @ceil() }
 }

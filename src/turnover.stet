@@ -48,42 +48,26 @@ pub type Stayers = [Row<i32>; usual_stays]
 
 // The head counts for a tree's rosters. One census serves for one batch after another.
 pub type Census {
-  // Which jobs have a picker: by the week that they were opened in, by word, and then by week.
-  filled: List<Jobs>,
-  origins: List<Int>,      // by the week opened: where its word 0 and week 0 would be in `filled`
+  filled: List<Jobs>,      // which jobs have a picker, by strand and then by week
   stayers: List<Stayers>,  // by roster, as far as they've been counted
 }
 
 pub fn Census.new(tree: CrewTree) -> Census {
-  var origins = List<Int>(), size = 0
-  for opened, intake in tree.intakes {
-    weeks_open = tree.weeks - opened
-    origins.push(size - intake.start_word * weeks_open - opened)
-    size += (intake.end_word - intake.start_word) * weeks_open
-  }
-
   var stayers = List<Stayers>()
   stayers.reserve(tree.rosters.size)
   stayers.push([nobody; usual_stays])
-  Census { filled: List.filled(size, all_jobs), origins, stayers }
-}
-
-inline fn Census.origin(self, tree: CrewTree, opened: Size, word: Size) -> Int {
-  @origins[opened] + word * (tree.weeks - opened)
+  Census { filled: List.filled(tree.strand_weeks(), all_jobs), stayers }
 }
 
 // Starts on another batch.
 pub inline fn Census.restart(edit self, tree: CrewTree, turnover: Turnover) {
   @stayers.truncate(1)
-  for opened, intake in tree.intakes {
-    for word in Int(intake.start_word)..Int(intake.end_word) {
-      origin = @origin(tree, opened, word)
-      follow_jobs(
-        edit @filled[origin + opened..origin + tree.weeks],
-        turnover.stays[word * tree.weeks + opened..(word + 1) * tree.weeks],
-        turnover.weeks_to_replace,
-      )
-    }
+  for strand in tree.strands {
+    follow_jobs(
+      edit @filled[strand.in_strands..Int(strand.in_strands) + strand.weeks],
+      turnover.stays[strand.in_words..Int(strand.in_words) + strand.weeks],
+      turnover.weeks_to_replace,
+    )
   }
 }
 
@@ -108,7 +92,13 @@ pub inline fn Census.count(edit self, tree: CrewTree, turnover: Turnover, number
   while @stayers.size <= number {
     roster = tree.rosters[@stayers.size]
     var stayers = @stayers[roster.older]
-    @add_newest(tree, turnover, roster, edit stayers)
+    @count_newest(
+      tree,
+      turnover,
+      roster,
+      usual_stays,
+      (ago, jobs) => add_jobs(edit stayers[ago], jobs),
+    )
     @stayers.push(stayers)
   }
 
@@ -125,41 +115,48 @@ pub simd fn Census.count_all(
 ) -> List<Row<i32>> {
   var stayers = List.filled(week + 2, nobody), at = number
   while at != 0 {
-    @add_newest(tree, turnover, tree.rosters[at], edit stayers)
+    @count_newest(
+      tree,
+      turnover,
+      tree.rosters[at],
+      week + 1,
+      (ago, jobs) => add_jobs(edit stayers[ago], jobs),
+    )
     at = tree.rosters[at].older
   }
 
   stayers
 }
 
-// Counts the jobs that a roster adds to its older one.
-inline fn Census.add_newest(
+// Of the jobs that a roster adds to its older one, gives `add` those whose pickers were hired at
+// least 0, 1, 2 and so on weeks ago, for up to `most_stays` lengths of stay.
+inline fn Census.count_newest(
   self,
   tree: CrewTree,
   turnover: Turnover,
   roster: Roster,
-  edit stayers: [Row<i32>],
+  most_stays: Size,
+  add: fn(Size, Jobs),
 ) {
-  weeks_open = Int(roster.week) - roster.opened
-  for word in roster.start_word()..roster.end_word() {
-    filled_at = @origin(tree, roster.opened, word) + roster.week
-    stays_at = word * tree.weeks + roster.week
-    var stayed: Jobs = [jobs_in_word(roster, word); lane_count]
-    for ago in 0..stayers.size {
-      filled = @filled[filled_at - ago]
-      for k in 0..lane_count {
-        stayers[ago][k] +%= i32((filled[k] & stayed[k]).count_ones())
-      }
-
-      if ago == weeks_open { break }
-      stays = turnover.stays[stays_at - ago - 1]
-      for k in 0..lane_count { stayed[k] &= stays[k] }
+  weeks = Int(roster.weeks_open)
+  for piece in tree.pieces[roster.first_piece..Int(roster.first_piece) + roster.piece_count] {
+    filled = @filled[piece.strand.in_strands..piece.strand.in_strands + weeks]
+    stays = turnover.stays[piece.strand.in_words..piece.strand.in_words + weeks]
+    var stayed: Jobs = [piece.jobs; lane_count]
+    for ago in 0..most_stays {
+      if ago >= weeks { break }
+      if ago > 0 { stayed = both(stayed, stays[weeks - 1 - ago]) }
+      add(ago, both(stayed, filled[weeks - 1 - ago]))
     }
   }
 }
 
-inline fn jobs_in_word(roster: Roster, word: Size) -> u32 {
-  start = (roster.start - word * word_size).clamp(0, word_size)
-  end = (roster.end - word * word_size).clamp(0, word_size)
-  u32((1 << end) - (1 << start))
+inline fn both(one: Jobs, other: Jobs) -> Jobs {
+  var jobs = no_jobs
+  for k in 0..lane_count { jobs[k] = one[k] & other[k] }
+  jobs
+}
+
+inline fn add_jobs(edit count: Row<i32>, jobs: Jobs) {
+  for k in 0..lane_count { count[k] +%= i32(jobs[k].count_ones()) }
 }
