@@ -87,7 +87,7 @@ pub simd fn Calendar.new(orchard: Orchard, seasons: [Season]) -> Calendar<N> {
       draft.dry_hours[lane] = u8(Int(not is_rainy) * terms.hours_per_day)
     }
 
-    for at in reverse season.blocks_by_urgency(orchard.blocks) {
+    for at in reverse season.by_urgency {
       block = orchard.blocks[at]
       start = workdays_before(orchard, season.windows[at].first)
       end = workdays_before(orchard, season.windows[at].last + 1)

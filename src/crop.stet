@@ -37,12 +37,13 @@ spec fn only_picks_ripe(before: Crop, after: Crop, day: Int) -> Bool {
     and (before.window.first <= day <= before.window.last or after.tally == before.tally)
 }
 
-// Picks up to `bins` ripe bins. The crops are in order, with the most urgent first.
-fn pick(edit crops: [Crop], day: Int, bins: Size) {
-  claim every at in 0..crops.size { only_picks_ripe((old crops)[at], crops[at], day) }
+// Picks up to `bins` ripe bins, and returns how many. The most urgent crop is the first.
+fn pick(edit crops: [Crop], day: Int, bins: Size) -> Size {
+  tested claim result <= bins
+  tested claim every at in 0..crops.size { only_picks_ripe((old crops)[at], crops[at], day) }
 
   // A block is touched only when no block before it has ripe fruit left.
-  claim every at in 0..crops.size {
+  tested claim every at in 0..crops.size {
     every earlier in 0..at {
       if crops[earlier].has_ripe_fruit(day) { crops[at] == (old crops)[at] }
     }
@@ -61,31 +62,33 @@ fn pick(edit crops: [Crop], day: Int, bins: Size) {
     }
 
     wanted -= taken
+    if wanted == 0 { break }
   }
+
+  bins - wanted
 }
 
 // What the crew has to work with on one day.
 pub data Workday { day: Int, is_rainy: Bool, hours: Size, pace: Size }
 
-// Picks hour by hour until the day or the ripe fruit runs out, and returns how many hours were
-// begun. `part_bin` is the work on a bin that isn't full yet, which is kept for the next day.
+// Picks until the day or the ripe fruit runs out, and returns how many hours were begun.
+// `part_bin` is the work on a bin that isn't full yet, which is kept for the next day.
 pub fn pick_for_day(edit crops: [Crop], edit part_bin: Size, today: Workday) -> Size {
   // Nothing is picked during rain, or before it's ripe.
-  claim if today.is_rainy { crops == old crops and result == 0 }
-  claim every at in 0..crops.size { only_picks_ripe((old crops)[at], crops[at], today.day) }
-  claim result <= today.hours
+  tested claim if today.is_rainy { crops == old crops and result == 0 }
+  tested claim every at in 0..crops.size { only_picks_ripe((old crops)[at], crops[at], today.day) }
+  tested claim result <= today.hours
 
   if today.is_rainy or today.pace == 0 { return 0 }
 
-  var hours: Size = 0
-  while crops.any(crop => crop.has_ripe_fruit(today.day)) {
-    if hours == today.hours { return hours }
-    work = part_bin + today.pace
-    pick(edit crops, today.day, work / full_bin)
+  work = part_bin + today.pace * today.hours
+  picked = pick(edit crops, today.day, work / full_bin)
+  if picked == work / full_bin and crops.any(crop => crop.has_ripe_fruit(today.day)) {
     part_bin = work % full_bin
-    hours += 1
+    return today.hours
   }
 
+  needed = max(picked * full_bin - part_bin, 0)
   part_bin = 0  // With the fruit gone, the rest of the last hour filled nothing.
-  hours
+  needed.ceil_div(today.pace)
 }

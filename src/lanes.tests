@@ -1,6 +1,6 @@
 import sim
+import ./hourly
 import ./orchard { Headcount, Plan, Price, Weather }
-import ./plain
 import ./samples { any_crew, any_orchard, block, steady }
 
 fn with_plans(take orchard: Orchard, crews: [List<Headcount>]) -> Orchard {
@@ -10,7 +10,7 @@ fn with_plans(take orchard: Orchard, crews: [List<Headcount>]) -> Orchard {
 fn expect_plain_results(given: Orchard, crews: [List<Headcount>], seed: Int, season_count: Size) {
   orchard = with_plans(given, crews)
   seasons = List.filled_by(season_count, number => Season.draw(orchard, seed, number))
-  expected = crews.map(crew => seasons.map(season => plain.play(orchard, season, crew)))
+  expected = crews.map(crew => seasons.map(season => hourly.play(orchard, season, crew)))
   expect_results<F64>(orchard, seasons, expected)
   if calendar.fits_f32(orchard) { expect_results<F32>(orchard, seasons, expected) }
 }

@@ -1,6 +1,8 @@
-// Seasons that are small enough to work out by hand.
+// Seasons that are small enough to work out by hand, and others against the hourly run.
+import sim
 import ./crop { Tally }
-import ./samples { block, steady }
+import ./hourly
+import ./samples { any_orchard, block, steady }
 
 fn run(orchard: Orchard, crew: [Headcount]) -> Outcome {
   play(orchard, Season.draw(orchard, 1, 0), crew)
@@ -54,4 +56,19 @@ test "a smaller crew ends the newest jobs, and a larger one hires afresh" {
   // A picker fills 50 bins in their first week, 75 in their second, and then 90.
   expect run(orchard, [1, 2, 1, 2]).weeks.map(week => (week.hires, week.bins_picked))
     == [(1, 50), (1, 75 + 50), (0, 90), (1, 90 + 50)]
+}
+
+test "it matches the hourly run on the example" {
+  orchard = samples.example()
+  season = Season.draw(orchard, 1, each(0..8))
+  for plan in orchard.plans {
+    expect play(orchard, season, plan.crew) == hourly.play(orchard, season, plan.crew)
+  }
+}
+
+test "it matches the hourly run on any orchard" (seed: Int) {
+  orchard = any_orchard(most_weeks: 8, most_blocks: 20)
+  season = Season.draw(orchard, seed, 0)
+  crew = List.filled_by(orchard.weeks(), _ => Headcount(Sim.below(sim.one_of([3, 10, 140]))))
+  expect play(orchard, season, crew) == hourly.play(orchard, season, crew)
 }

@@ -2,6 +2,7 @@
 // the hiring plan, so every plan is judged on the very same seasons.
 import random
 import time
+import sorted/numbers
 import ./orchard { Block, Orchard, Percent, Weather, max_crew }
 
 // The days on which a block can be picked, including both ends. Day 0 is the orchard's first day.
@@ -10,6 +11,7 @@ pub data Window { first: Int, last: Int }
 pub data Season {
   is_rainy: List<Bool>,   // by day
   windows: List<Window>,  // by block
+  by_urgency: List<u16>,  // the blocks' positions, with the most urgent first
   turnover_key: u32,
 }
 
@@ -27,7 +29,8 @@ pub fn Season.draw(orchard: Orchard, seed: Int, number: Size) -> Season {
     }
   })
 
-  Season { is_rainy, windows, turnover_key }
+  by_urgency = rank_blocks(orchard.blocks, windows)
+  Season { is_rainy, windows, by_urgency, turnover_key }
 }
 
 // Up to `limit` days either way, with small shifts the likeliest.
@@ -52,12 +55,16 @@ fn draw_rain(edit rng: random.Rng, weather: Weather) -> List<Bool> {
 // From 0.0 to 99.9.
 fn draw_percent(edit rng: random.Rng) -> Percent { Percent.units(rng.below(1000)) }
 
-// The blocks' positions, with the most urgent first. That's the block that spoils first, then the
-// one whose bins are worth most, and then the one that's listed first.
-pub fn Season.blocks_by_urgency(self, blocks: [Block]) -> List<Int> {
-  List
-    .filled_by(blocks.size, at => at)
-    .sorted_by(at => (@windows[at].last, -blocks[at].bin_value.units))
+// The most urgent block is the one that spoils first, then the one whose bins are worth most, and
+// then the one that's listed first. Those are packed into one number, which sorts fastest: dates
+// are fewer than 2^22 days apart, a price is under 2^30 cents, and there are under 2^10 blocks.
+fn rank_blocks(blocks: [Block], windows: [Window]) -> List<u16> {
+  var keys = List.filled_by(blocks.size, at => {
+    (windows[at].last * (1 << 30) - blocks[at].bin_value.units) * (1 << 10) + at
+  })
+
+  numbers.sort_ints(edit keys)
+  keys.map(key => u16(key.floor_mod(1 << 10)))
 }
 
 const quit_bits = 24
@@ -68,8 +75,14 @@ pub fn quit_threshold(chance: Percent) -> u32 { u32((chance.units << quit_bits) 
 // Whether whoever holds this job leaves at the end of this week. It's a hash and not a generator,
 // so that the answer is the same in a crew of any size, and a lane can work it out by itself.
 pub inline fn quits(turnover_key: u32, week: Size, job: Size, threshold: u32) -> Bool {
-  scramble(turnover_key ^ scramble(u32.wrap(week *% max_crew +% job))) >> (32 - quit_bits)
-    < threshold
+  quit_roll(turnover_key, job_ticket(week, job)) < threshold
+}
+
+// A week's jobs have consecutive tickets.
+pub inline fn job_ticket(week: Size, job: Size) -> u32 { u32.wrap(week *% max_crew +% job) }
+
+pub inline fn quit_roll(turnover_key: u32, ticket: u32) -> u32 {
+  scramble(turnover_key ^ scramble(ticket)) >> (32 - quit_bits)
 }
 
 // MurmurHash3's finalizer.

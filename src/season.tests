@@ -42,6 +42,18 @@ test "the year moves all windows together, and a block moves its own" {
   expect seasons.all(season => season.windows[2].last - season.windows[2].first == 2)
 }
 
+test "blocks are ranked rightly at the farthest dates and the highest price" {
+  orchard = steady(1, [
+    block(1, 0, 2_900_000, bin_value: 0),
+    block(1, 0, 2_900_000, bin_value: 10_000_000),
+    block(1, 0, 2_899_999, bin_value: 0),
+    block(1, -730_000, -730_000),
+    block(1, -730_000, -730_000),
+  ])
+
+  expect Season.draw(orchard, 1, 0).by_urgency == [3, 4, 2, 1, 0]
+}
+
 fn quits_in_10_000(key: u32, chance: Percent) -> Int {
   var count = 0
   for week in 0..10 {
