@@ -14,7 +14,8 @@ pub fn advise(simulator: Simulator, plans: [Plan]) -> Advice {
     every headcount in result.summaries[at].plan.crew { headcount <= simulator.orchard.beds }
   }
 
-  summaries = plans.map(plan => Summary(simulator.orchard, plan, simulator.outcomes(plan.crew)))
+  ledgers = simulator.ledgers(plans.map(plan => plan.crew))
+  summaries = List.filled_by(plans.size, at => Summary(simulator.orchard, plans[at], ledgers[at]))
   recommended = choose(summaries.map(it => Merits(it)), simulator.orchard.beds)
   Advice { summaries, recommended }
 }

@@ -3,31 +3,42 @@ import parallel
 import ./calendar { fits_f32 }
 import ./crew_tree { CrewTree }
 import ./lanes { Batch }
+import ./ledger { Ledger }
 import ./orchard { Headcount, Orchard }
-import ./outcome { Bill, Outcome }
+import ./outcome { Bill }
 import ./plain
 import ./rows { Whole, lane_count }
 import ./season { Season }
 
 pub type SeasonCount = Int where 1 <= it <= 100_000
 
-pub type Simulator { pub readonly orchard: Orchard, seasons: List<Season>, batches: Batches }
+pub type Simulator { pub readonly orchard: Orchard, draws: Draws, batches: Batches }
 
 type Batches = narrow(List<Batch<F32>>) | wide(List<Batch<F64>>)
 
-pub fn Simulator.new(take orchard: Orchard, seed: Int, count: SeasonCount) -> Simulator {
-  seasons = parallel.filled_by(count, number => Season.draw(orchard, seed, number))
-  batches: Batches = if fits_f32(orchard) {
-    :narrow(lay_out<F32>(orchard, seasons))
-  } else {
-    :wide(lay_out<F64>(orchard, seasons))
-  }
+// Seasons take far longer to play than to draw again, so only their numbers are kept.
+type Draws { seed: Int, numbers: List<u32> }
 
-  Simulator { orchard, seasons, batches }
+fn Draws.batch_count(self) -> Size { @numbers.size.ceil_div(lane_count) }
+
+fn Draws.of_batch(self, orchard: Orchard, batch: Size) -> List<Season> {
+  numbers = @numbers[batch * lane_count..].first_items(lane_count)
+  numbers.map(number => Season.draw(orchard, @seed, number))
 }
 
-fn lay_out<N: Whole>(orchard: Orchard, seasons: [Season]) -> List<Batch<N>> {
-  parallel.map(seasons.chunks(lane_count).list(), chunk => Batch<N>(orchard, chunk))
+pub fn Simulator.new(take orchard: Orchard, seed: Int, count: SeasonCount) -> Simulator {
+  draws = Draws { seed, numbers: List.filled_by(count, number => u32(number)) }
+  batches: Batches = if fits_f32(orchard) {
+    :narrow(lay_out<F32>(orchard, draws))
+  } else {
+    :wide(lay_out<F64>(orchard, draws))
+  }
+
+  Simulator { orchard, draws, batches }
+}
+
+fn lay_out<N: Whole>(orchard: Orchard, draws: Draws) -> List<Batch<N>> {
+  parallel.filled_by(draws.batch_count(), at => Batch<N>(orchard, draws.of_batch(orchard, at)))
 }
 
 // Enough to keep the cores evenly busy, and few enough that each part's scratch space is reused.
@@ -54,27 +65,50 @@ fn bill_parts<N: Whole>(orchard: Orchard, batches: [Batch<N>], tree: CrewTree) -
   parallel.map(parts, part => lanes.bills(orchard, part, tree))
 }
 
-// How each season ends. The grower is shown these, so each is checked against the plain run, which
-// is the code that's proved.
-pub fn Simulator.outcomes(self, crew: [Headcount]) -> List<Outcome> {
-  tree = CrewTree(@orchard.weeks(), [crew])
-  by_batch = parallel.filled_by(@seasons.size.ceil_div(lane_count), at => {
-    seasons = @seasons[at * lane_count..].first_items(lane_count)
-    outcomes = match @batches {
-      :narrow(batches) => batches[at].outcomes(@orchard, seasons, tree)
-      :wide(batches) => batches[at].outcomes(@orchard, seasons, tree)
-    }
+// Each part has a ledger for each of the crews that are played together.
+const ledger_parts = 8
+const crews_at_once = 8
 
-    for lane, in_lane in outcomes {
-      if in_lane != plain.play(@orchard, seasons[lane], crew) {
-        panic("a lane and the plain run disagree")
-      }
-    }
-
-    outcomes
+// How each crew's seasons end. The grower is shown these, so each season is checked against the
+// plain run, which is the code that's proved.
+pub fn Simulator.ledgers(self, crews: [List<Headcount>]) -> List<Ledger> {
+  crews.chunks(crews_at_once).list().flat_map(chunk => {
+    trees = chunk.map(crew => CrewTree(@orchard.weeks(), [crew]))
+    parallel.fold(
+      @draws.batch_count(),
+      ledger_parts,
+      List.filled(chunk.size, Ledger(@orchard)),
+      (edit ledgers, batch) => {
+        seasons = @draws.of_batch(@orchard, batch)
+        for at, edit ledger in ledgers {
+          @replay(batch, seasons, chunk[at], trees[at], edit ledger)
+        }
+      },
+      (edit ledgers, take others) => {
+        for at, edit ledger in ledgers { ledger.merge(others[at]) }
+      },
+    )
   })
+}
 
-  var all = List<Outcome>()
-  for outcomes in take by_batch { all.append(outcomes) }
-  all
+fn Simulator.replay(
+  self,
+  batch: Size,
+  seasons: [Season],
+  crew: [Headcount],
+  tree: CrewTree,
+  edit ledger: Ledger,
+) {
+  outcomes = match @batches {
+    :narrow(batches) => batches[batch].outcomes(@orchard, seasons, tree)
+    :wide(batches) => batches[batch].outcomes(@orchard, seasons, tree)
+  }
+
+  for lane, in_lane in outcomes {
+    if in_lane != plain.play(@orchard, seasons[lane], crew) {
+      panic("a lane and the plain run disagree")
+    }
+
+    ledger.add(@orchard, in_lane)
+  }
 }

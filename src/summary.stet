@@ -1,7 +1,8 @@
 // Boils a plan's many seasons down to averages, and to what holds in nine seasons out of ten.
+import sorted/numbers
 import ./crop { Tally }
+import ./ledger { Ledger, WeekLedger }
 import ./orchard { Bins, Money, Orchard, Plan, Tenths }
-import ./outcome { Bill, Outcome, Week }
 
 // The figures are averages, unless their names say otherwise.
 pub data Summary {
@@ -30,26 +31,30 @@ pub fn Summary.cost(self) -> Money { @lost_fruit + @wages + @hiring }
 
 pub fn Summary.lost_bins(self) -> Tenths { @blocks.sum(block => block.spoiled + block.on_tree) }
 
-pub fn Summary.new(orchard: Orchard, plan: Plan, outcomes: [Outcome]) -> Summary {
-  require outcomes.size > 0
+pub fn Summary.new(orchard: Orchard, plan: Plan, ledger: Ledger) -> Summary {
+  require ledger.season_count() > 0
 
-  bills = outcomes.map(it => it.bill(orchard))
-  var sum = Bill {}
-  for bill in bills { sum.add(bill) }
-
-  costs = bills.map(bill => Money.units(Int(bill.total())))
+  count = ledger.season_count()
+  var costs = copy ledger.costs
+  numbers.sort_ints(edit costs)
+  costs.reverse()
   Summary {
     plan,
-    lost_fruit: mean_money(sum.lost_fruit, outcomes.size),
-    wages: mean_money(sum.wages, outcomes.size),
-    hiring: mean_money(sum.hiring, outcomes.size),
-    bad_year_cost: past_worst_tenth(costs.sorted().reversed()) else panic("there's a season"),
-    reliable_hours: past_worst_tenth(outcomes.filter_map(it => weekly_paid_hours(it)).sorted()),
+    lost_fruit: mean_money(ledger.bill.lost_fruit, count),
+    wages: mean_money(ledger.bill.wages, count),
+    hiring: mean_money(ledger.bill.hiring, count),
+    bad_year_cost: Money.units(past_worst_tenth(costs) else panic("there's a season")),
+    reliable_hours: reliable(ledger.weekly_hours).map(tenths => Tenths.units(tenths)),
     blocks: List.filled_by(orchard.blocks.size, at => {
-      summarize_block(orchard.blocks[at].bins, outcomes.map(it => it.blocks[at]))
+      summarize_block(orchard.blocks[at].bins, ledger.blocks[at])
     }),
-    weeks: List.filled_by(orchard.weeks(), at => summarize_week(outcomes.map(it => it.weeks[at]))),
+    weeks: ledger.weeks.map(week => summarize_week(week, count)),
   }
+}
+
+fn reliable(take hours: List<u32>) -> Int? {
+  numbers.sort_u32s(edit hours)
+  past_worst_tenth(hours).map(it => Int(it))
 }
 
 // Given values with the worst first, returns the best one that nine in ten of them match or beat.
@@ -57,39 +62,28 @@ fn past_worst_tenth<T: Copy>(values: [T]) -> T? { values.get(values.size / 10) }
 
 fn mean_money(cents: i128, count: Size) -> Money { Money.units(Int((cents + count / 2) / count)) }
 
-fn mean(weeks: [Week], figure: fn(Week) -> Int) -> Tenths {
-  require weeks.size > 0
+fn mean(total: Size, count: Size) -> Tenths {
+  require count > 0
 
-  Tenths.units(10 * weeks.sum(figure)).div(weeks.size, :half_up)
+  Tenths.units(10 * total).div(count, :half_up)
 }
 
-// It's rounded down, so that it never promises more than was paid.
-fn weekly_paid_hours(outcome: Outcome) -> Tenths? {
-  paid_hours = outcome.weeks.sum(week => week.pickers * week.paid_hours)
-  Tenths.from_ratio(paid_hours, outcome.weeks.sum(week => week.pickers), :down)
-}
-
-fn summarize_block(bins: Bins, tallies: [Tally]) -> BlockSummary {
+fn summarize_block(bins: Bins, sum: Tally) -> BlockSummary {
   // Rounding neither loses a bin nor makes one up.
   claim result.picked.units + result.spoiled.units + result.on_tree.units == 10 * bins
 
-  totals = [
-    tallies.sum(tally => tally.picked),
-    tallies.sum(tally => tally.spoiled),
-    tallies.sum(tally => tally.on_tree),
-  ]
-
+  totals = [Int(sum.picked), Int(sum.spoiled), Int(sum.on_tree)]
   shares = Tenths.units(10 * bins).split_by_weights(totals) else panic("every bin is somewhere")
   BlockSummary { picked: shares[0], spoiled: shares[1], on_tree: shares[2] }
 }
 
-fn summarize_week(weeks: [Week]) -> WeekSummary {
-  staffed = weeks.filter(week => week.pickers > 0)
+fn summarize_week(week: WeekLedger, season_count: Size) -> WeekSummary {
+  staffed = week.paid_hours.size
   WeekSummary {
-    pickers: mean(weeks, week => week.pickers),
-    hires: mean(weeks, week => week.hires),
-    bins_picked: mean(weeks, week => week.bins_picked),
-    worked_hours: if staffed.is_empty() { none } else { mean(staffed, week => week.worked_hours) },
-    reliable_hours: past_worst_tenth(staffed.map(week => Int(week.paid_hours)).sorted()),
+    pickers: mean(week.pickers, season_count),
+    hires: mean(week.hires, season_count),
+    bins_picked: mean(week.bins_picked, season_count),
+    worked_hours: if staffed == 0 { none } else { mean(week.worked_hours, staffed) },
+    reliable_hours: reliable(week.paid_hours.map(hours => u32(hours))),
   }
 }

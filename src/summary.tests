@@ -1,10 +1,14 @@
+import ./ledger { weekly_paid_hours }
+import ./outcome { Outcome, Week }
 import ./samples { block, steady }
 
 // One week on a block of 10 bins. A bin is worth 100, an hour costs 10 and a hire costs 7.
 fn summarize(outcomes: [Outcome]) -> Summary {
   var orchard = steady(1, [block(10, 0, 5)])
   orchard.terms.cost_per_hire = 7
-  Summary(orchard, Plan { name: "pair", crew: [2] }, outcomes)
+  var sums = Ledger(orchard)
+  for it in outcomes { sums.add(orchard, it) }
+  Summary(orchard, Plan { name: "pair", crew: [2] }, sums)
 }
 
 fn week(pickers: Size, worked_hours: Size) -> Week {
