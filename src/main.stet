@@ -5,7 +5,7 @@ import ./advice { advise }
 import ./orchard { Orchard }
 import ./report
 import ./search
-import ./simulator { SeasonCount, Simulator }
+import ./simulator { SeasonCount }
 
 // Simulates many harvests to tell an orchard how many pickers to hire for each week.
 data Options {
@@ -22,7 +22,7 @@ fn main() -> u8 {
     return io.report(2, "crew: {e}")
   }
 
-  simulator = Simulator(orchard, options.seed, options.seasons)
+  simulator = search.prepare(orchard, options.seed, options.seasons)
   advice = advise(simulator, orchard.plans + search.propose(simulator))
   io.write_stdout(report.render(orchard, advice, options.seasons)) catch e {
     return io.report(3, "crew: the output is incomplete: {e}")

@@ -1,7 +1,7 @@
 // Finds good hiring plans by hill climbing. It only proposes them: advice.stet does the choosing.
-import ./orchard { Headcount, Plan }
+import ./orchard { Headcount, Orchard, Plan }
 import ./outcome { Bill }
-import ./simulator { Simulator }
+import ./simulator { SeasonCount, Simulator }
 
 // Pricing lost fruit below or above its value shows what a smaller or a larger crew would do.
 table Stance | fruit_percent: Int {
@@ -19,7 +19,6 @@ pub fn propose(simulator: Simulator) -> List<Plan> {
   given = simulator.orchard.plans
   var search = Search { simulator, bills: Map() }, plans = List<Plan>()
   var starts = search.starting_crews()
-  search.add_bills(starts)
   for stance in Stance.all {
     crew = search.climb(stance, starts)
     starts.push(crew)
@@ -29,6 +28,21 @@ pub fn propose(simulator: Simulator) -> List<Plan> {
   }
 
   plans
+}
+
+const trial_seasons = 64
+
+// A simulator that's laid out for the crews that the search is likely to try. With enough seasons,
+// it pays to find those by a rough climb on a few.
+pub fn prepare(orchard: Orchard, seed: Int, count: SeasonCount) -> Simulator {
+  if count < 8 * trial_seasons { return Simulator(orchard, seed, count) }
+
+  trial = Simulator(orchard, seed, trial_seasons)
+  var search = Search { simulator: trial, bills: Map() }
+  crew = search.climb(:lean, search.starting_crews(), most_sweeps: 2)
+
+  // A slightly smaller crew also shows where this one comes close to losing fruit.
+  Simulator(orchard, seed, count, likely_crew: crew.map(size => Headcount(size * 9 / 10)))
 }
 
 // The grower's plans cut down to the beds, and level crews from a full house down to nobody.
@@ -70,17 +84,23 @@ fn Search.keep_if_better(self, stance: Stance, crew: Crew, edit best: Best) -> B
 }
 
 // Improves on the best of `starts` in ever smaller steps, until no change of one picker helps.
-fn Search.climb(edit self, stance: Stance, starts: [Crew]) -> Crew {
+fn Search.climb(edit self, stance: Stance, starts: [Crew], most_sweeps: Size? = none) -> Crew {
+  for chunk in starts.chunks(max_lookahead) {
+    @add_bills(chunk.filter(crew => not @bills.has(crew)))
+  }
+
   var best = Best { crew: starts[0], score: @score(stance, starts[0]) }
   for crew in starts { _ = @keep_if_better(stance, crew, edit best) }
 
   moves = all_moves(best.crew.size)
-  var step = max((best.crew.max() else 0) / 4, 1)
+  var step = max((best.crew.max() else 0) / 4, 1), sweeps = 0
   loop {
     // Few moves help, and those tend to help again, so they're retried before all the others are.
     var helpful = @try_moves(stance, moves, step, edit best)
     if step == 1 and helpful.is_empty() { return best.crew }
     while not helpful.is_empty() { helpful = @try_moves(stance, helpful, step, edit best) }
+    sweeps += 1
+    if sweeps == most_sweeps { return best.crew }
     step = max(step / 2, 1)
   }
 }

@@ -2,6 +2,7 @@
 import parallel
 import ./calendar { fits_f32 }
 import ./crew_tree { CrewTree }
+import ./grouping
 import ./lanes { Batch }
 import ./ledger { Ledger }
 import ./orchard { Headcount, Orchard }
@@ -26,8 +27,20 @@ fn Draws.of_batch(self, orchard: Orchard, batch: Size) -> List<Season> {
   numbers.map(number => Season.draw(orchard, @seed, number))
 }
 
-pub fn Simulator.new(take orchard: Orchard, seed: Int, count: SeasonCount) -> Simulator {
-  draws = Draws { seed, numbers: List.filled_by(count, number => u32(number)) }
+// `likely_crew` changes no result, but crews like it are played faster.
+pub fn Simulator.new(
+  take orchard: Orchard,
+  seed: Int,
+  count: SeasonCount,
+  likely_crew: List<Headcount>? = none,
+) -> Simulator {
+  numbers = if likely_crew is some(crew) {
+    grouping.group(orchard, seed, count, crew)
+  } else {
+    List.filled_by(count, number => u32(number))
+  }
+
+  draws = Draws { seed, numbers }
   batches: Batches = if fits_f32(orchard) {
     :narrow(lay_out<F32>(orchard, draws))
   } else {
@@ -42,7 +55,7 @@ fn lay_out<N: Whole>(orchard: Orchard, draws: Draws) -> List<Batch<N>> {
 }
 
 // Enough to keep the cores evenly busy, and few enough that each part's scratch space is reused.
-const part_count = 32
+const part_count = 64
 
 // What all the seasons cost together, for each crew. The search asks this of thousands of plans.
 pub fn Simulator.bills(self, crews: [List<Headcount>]) -> List<Bill> {

@@ -16,7 +16,7 @@ test "each season is played once, whether or not the last batch is full" {
     expected.add(orchard, plain.play(orchard, Season.draw(orchard, 7, number), crew))
   }
 
-  simulator = Simulator(orchard, 7, count)
+  simulator = Simulator(orchard, 7, count, likely_crew: if each(true, false) { crew } else { none })
   expect simulator.ledgers([crew]).map(it => in_order(it)) == [in_order(expected)]
   expect simulator.bills([crew]) == [expected.bill]
 }
