@@ -58,8 +58,17 @@ pub fn CrewTree.new(weeks: Size, crews: [List<Headcount>]) -> CrewTree {
     strands: [],
   }
 
-  var strands = Map<u16, Strand>()
-  for key, _ in numbers { tree.add_roster(key, edit strands) }
+  var strands = Map<u16, Strand>(), latest = Map<RosterKey, (u16, u32)>()
+  for key, number in numbers {
+    // If a roster lacks only some of this one's newest jobs, it's quicker to add those to it.
+    edit alike = latest.get_or_insert(RosterKey { ..key, end: 0 }, (key.start, key.older))
+    (start, older) = replace(edit alike, (key.end, number))
+    tree.add_roster(
+      if start < key.end { RosterKey { ..key, start, older } } else { key },
+      edit strands,
+    )
+  }
+
   tree
 }
 

@@ -104,7 +104,7 @@ inline fn Batch.play_week(
   edit harvest: Harvest<N>,
   on_loss: fn(Size, Row<u32>),
 ) -> WeekRows<N> {
-  stayers = harvest.census.count(tree, @turnover, roster)
+  stayers = harvest.census.stayers[roster]
   zeros = row_of<N>(0)
   var paces = [zeros; 7]
   if not find_paces(rates, stayers, harvest.practice[..number], edit paces) {
@@ -118,7 +118,7 @@ inline fn Batch.play_week(
     pickers: zeros,
     hires: zeros,
     backlog: harvest.mornings[stride + first_day],
-    part_bin: zeros,
+    part_bin: [-work_offset; lane_count],
     practice: zeros,
     bins_picked: zeros,
     worked_hours: zeros,
@@ -126,7 +126,10 @@ inline fn Batch.play_week(
   }
 
   var lost_value = harvest.totals[number].lost_value
-  for weekday, day in @calendar.days[first_day..first_day + rates.days_per_week] {
+  days = @calendar.days[first_day..first_day + rates.days_per_week]
+  for weekday in 0..7 {  // A fixed count gets the loop unrolled.
+    if weekday == days.size { break }
+    day = days[weekday]
     week.pick_for_day(rates, day, edit paces)
     if any_lane(k => week.backlog[k] > day.safe_backlog[k]) {
       week.backlog = @calendar.spoil(
@@ -192,23 +195,26 @@ inline fn find_paces<N: Whole>(
   false
 }
 
-// As a float this is a hair over a thousandth, so a bin that's exactly full isn't rounded away.
-const bins_per_work = 0.001
+// Work is kept less this much, which is just under half a bin. Rounding it to the nearest bin then
+// rounds the true work down, and that's the quicker way to round.
+const work_offset = 499.5
+const bins_per_work = 1.0 / full_bin
 
 inline fn WeekRows.pick_for_day(edit self, rates: Rates<N>, day: Day<N>, edit paces: Paces<N>) {
   for k in 0..lane_count {
     pace = paces[0][k]
     ripe = @backlog[k] + day.ripening[k]
     work = pace.mul_add(day.dry_hours[k], @part_bin[k])
-    capacity = (work * bins_per_work).rounded_down()
+    capacity = work.rounded_product(bins_per_work)
     is_out = work > @part_bin[k]
     is_picking = is_out & (ripe > 0)
-    hours_to_finish = (ripe.mul_add(full_bin, -@part_bin[k]) / pace).rounded_up()
-    hours = lesser(hours_to_finish, day.dry_hours[k])
+    work_to_finish = ripe.mul_add(full_bin, -work_offset - @part_bin[k])
+    hours = lesser((work_to_finish / pace).rounded_up(), day.dry_hours[k])
+    unfinished = capacity.mul_add(-full_bin, work)
 
     @worked_hours[k] = if is_picking { @worked_hours[k] + hours } else { @worked_hours[k] }
     @practice[k] = if is_picking { @practice[k] + rates.daily_gain } else { @practice[k] }
-    @part_bin[k] = if is_out & (ripe <= capacity) { 0 } else { capacity.mul_add(-full_bin, work) }
+    @part_bin[k] = if is_out & (ripe <= capacity) { -work_offset } else { unfinished }
     @bins_picked[k] += lesser(ripe, capacity)
     @backlog[k] = greater(ripe - capacity, 0)
     for ahead in 0..6 {
@@ -222,7 +228,7 @@ pub simd fn bills<N: Whole>(orchard: Orchard, batches: [Batch<N>], tree: CrewTre
   rates = Rates<N>(orchard)
   var harvest = Harvest<N>(orchard, tree), sums = List.filled(tree.branches.size, Bill {})
   for batch in batches {
-    harvest.census.restart(tree, batch.turnover)
+    harvest.census.count(tree, batch.turnover)
     harvest.totals[0].lost_value = batch.calendar.missed_value
     for branch in tree.branches {
       for later, roster in branch.rosters {
@@ -280,7 +286,7 @@ pub simd fn Batch.outcomes(
     }
   }
 
-  harvest.census.restart(tree, @turnover)
+  harvest.census.count(tree, @turnover)
   for number, roster in tree.branches[0].rosters {
     weeks.push(@play_week(rates, tree, number, roster, edit harvest, (due, bins) => {
       for lane, block in @calendar.due_blocks[due] { lost[block][lane] += bins[lane] }

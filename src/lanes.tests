@@ -104,8 +104,8 @@ test "an F32 is used up to the most work in a day that it rounds rightly, and no
 
 test "up to that limit, work is rounded down to whole bins exactly" {
   for bins in 1..=(1 << 23) / full_bin {
-    expect (F32(bins * full_bin) * bins_per_work).floor() == F32(bins)
-    expect (F32(bins * full_bin - 1) * bins_per_work).floor() == F32(bins - 1)
+    expect (F32(bins * full_bin) - work_offset).rounded_product(bins_per_work) == F32(bins)
+    expect (F32(bins * full_bin - 1) - work_offset).rounded_product(bins_per_work) == F32(bins - 1)
   }
 }
 

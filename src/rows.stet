@@ -17,9 +17,14 @@ pub trait Whole: Float + Ordered {
   unpack(bins: Self.Packed) -> Self uses nothing
   from_count(count: i32) -> Self uses nothing
   to_count(self) -> u32 uses nothing
-  rounded_down(self) -> Self uses nothing
+  rounded_product(self, other: Self) -> Self uses nothing
   rounded_up(self) -> Self uses nothing
 }
+
+// Floats of this size have no room for a fraction, so adding one rounds to the nearest whole
+// number.
+const f32_rounder = 3 << 22
+const f64_rounder = 3 << 51
 
 // No count is outside the clamp in `to_count`. It's there because it's the conversion that vectors
 // have, where `u32(x)` goes a lane at a time.
@@ -30,7 +35,7 @@ pub F32 is Whole {
   fn unpack(bins: u16) -> F32 { F32(bins) }
   fn from_count(count: i32) -> F32 { F32(count) }
   fn to_count(self) -> u32 { u32(@to_int_clamped(0, 1 << 30)) }
-  fn rounded_down(self) -> F32 { @floor() }
+  fn rounded_product(self, other: F32) -> F32 { @mul_add(other, f32_rounder) - f32_rounder }
   fn rounded_up(self) -> F32 { @ceil() }
 }
 
@@ -41,7 +46,7 @@ pub F64 is Whole {
   fn unpack(bins: u32) -> F64 { F64(bins) }
   fn from_count(count: i32) -> F64 { F64(count) }
   fn to_count(self) -> u32 { u32(@to_int_clamped(0, 1 << 30)) }
-  fn rounded_down(self) -> F64 { @floor() }
+  fn rounded_product(self, other: F64) -> F64 { @mul_add(other, f64_rounder) - f64_rounder }
   fn rounded_up(self) -> F64 { @ceil() }
 }
 

@@ -3,6 +3,7 @@
 // nothing else about the jobs.
 //
 // The `+%` only keeps overflow tests out of the vector loops. No count is above `max_crew`.
+import hint
 import ./crew_tree { CrewTree, Roster, word_size }
 import ./orchard { Headcount, Orchard }
 import ./rows { Row, lane_count }
@@ -48,8 +49,8 @@ pub type Stayers = [Row<i32>; usual_stays]
 
 // The head counts for a tree's rosters. One census serves for one batch after another.
 pub type Census {
-  filled: List<Jobs>,      // which jobs have a picker, by strand and then by week
-  stayers: List<Stayers>,  // by roster, as far as they've been counted
+  filled: List<Jobs>,                   // which jobs have a picker, by strand and then by week
+  pub readonly stayers: List<Stayers>,  // by roster
 }
 
 pub fn Census.new(tree: CrewTree) -> Census {
@@ -59,9 +60,9 @@ pub fn Census.new(tree: CrewTree) -> Census {
   Census { filled: List.filled(tree.strand_weeks(), all_jobs), stayers }
 }
 
-// Starts on another batch.
-pub inline fn Census.restart(edit self, tree: CrewTree, turnover: Turnover) {
-  @stayers.truncate(1)
+// Counts every roster's pickers in another batch.
+pub simd fn Census.count(edit self, tree: CrewTree, turnover: Turnover) {
+  hint.no_inline()
   for strand in tree.strands {
     follow_jobs(
       edit @filled[strand.in_strands..Int(strand.in_strands) + strand.weeks],
@@ -69,6 +70,21 @@ pub inline fn Census.restart(edit self, tree: CrewTree, turnover: Turnover) {
       turnover.weeks_to_replace,
     )
   }
+
+  @stayers.truncate(1)
+  for roster in tree.rosters[1..] {
+    var stayers = row_by_row(@stayers[roster.older])
+    @count_newest(tree, turnover, roster, usual_stays, (ago, jobs) => {
+      add_jobs(edit stayers[ago], jobs)
+    })
+
+    @stayers.push(row_by_row(stayers))
+  }
+}
+
+// A copy that stays in registers, where copying the whole array would go through the stack.
+inline fn row_by_row(rows: Stayers) -> Stayers {
+  [rows[0], rows[1], rows[2], rows[3], rows[4], rows[5]]
 }
 
 // Works out which jobs are filled in each week after the first, when they all are.
@@ -88,24 +104,7 @@ inline fn follow_jobs(edit filled: [Jobs], stays: [Jobs], weeks_to_replace: Size
   }
 }
 
-pub inline fn Census.count(edit self, tree: CrewTree, turnover: Turnover, number: u32) -> Stayers {
-  while @stayers.size <= number {
-    roster = tree.rosters[@stayers.size]
-    var stayers = @stayers[roster.older]
-    @count_newest(
-      tree,
-      turnover,
-      roster,
-      usual_stays,
-      (ago, jobs) => add_jobs(edit stayers[ago], jobs),
-    )
-    @stayers.push(stayers)
-  }
-
-  @stayers[number]
-}
-
-// Like `count`, for stays of every length up to one that nobody has reached.
+// One roster's head counts, for stays of every length up to one that nobody has reached.
 pub simd fn Census.count_all(
   self,
   tree: CrewTree,
