@@ -9,14 +9,13 @@ import arrays
 import time
 import ./orchard { Block, Orchard, full_bin }
 import ./rows { Row, Whole, any_lane, lane_count, lesser, row_of }
-import ./season { Season }
+import ./season { Season, Window }
 
 pub type Calendar<N: Whole> {
   pub readonly days: List<Day<N>>,  // Days off are left out.
   pub readonly dues: List<Due<N>>,
-  pub readonly due_blocks: List<Row<u16>>,  // each due's position in the orchard
-  pub readonly missed_value: Row<u64>,      // of blocks that aren't ripe on any working day
-  evenings: List<Evening<N>>,               // by day
+  pub readonly missed_value: Row<u64>,  // of blocks that aren't ripe on any working day
+  evenings: List<Evening<N>>,           // by day
   ripened_since: List<[Row<N.Packed>; stride]>,
 }
 
@@ -39,7 +38,7 @@ type Evening<N: Whole> {
 }
 
 // A block on its last working day, in each lane that has one. The others have no bins.
-pub type Due<N: Whole> { pub readonly bins: Row<N.Packed>, first_day: Row<u16>, value: Row<u32> }
+pub type Due<N: Whole> { bins: Row<N.Packed>, first_day: Row<u16>, value: Row<u32> }
 
 type Span { start: u32, end: u32 }
 
@@ -71,6 +70,11 @@ fn most_ripe_bins(orchard: Orchard) -> Int {
   most
 }
 
+// The first working day in a window, and the one after its last.
+inline fn ripe_workdays(orchard: Orchard, window: Window) -> (Size, Size) {
+  (workdays_before(orchard, window.first), workdays_before(orchard, window.last + 1))
+}
+
 fn workdays_before(orchard: Orchard, day: Int) -> Size {
   within = day.clamp(0, 7 * orchard.weeks())
   within / 7 * orchard.terms.days_per_week + min(within % 7, orchard.terms.days_per_week)
@@ -82,43 +86,55 @@ pub simd fn Calendar.new(orchard: Orchard, seasons: [Season]) -> Calendar<N> {
   day_count = orchard.weeks() * terms.days_per_week
   var drafts = List.filled(day_count, Draft {}), missed_value = [u64(0); lane_count]
   for lane, season in seasons {
-    for day, edit draft in drafts {
-      is_rainy = season.is_rainy[day / terms.days_per_week * 7 + day % terms.days_per_week]
-      draft.dry_hours[lane] = u8(Int(not is_rainy) * terms.hours_per_day)
+    for week in 0..orchard.weeks() {
+      for weekday, edit draft in drafts.chunk(week, terms.days_per_week) {
+        draft.dry_hours[lane] =
+          u8(Int(not season.is_rainy[7 * week + weekday]) * terms.hours_per_day)
+      }
     }
 
     for at in reverse season.by_urgency {
       block = orchard.blocks[at]
-      start = workdays_before(orchard, season.windows[at].first)
-      end = workdays_before(orchard, season.windows[at].last + 1)
+      (start, end) = ripe_workdays(orchard, season.windows[at])
       if start == end {
         missed_value[lane] += u64(block.bins * block.bin_value.units)
         continue
       }
 
       drafts[start].ripening[lane] += u32(block.bins)
-      drafts[end - 1].add_due(lane, at, block, start)
+      drafts[end - 1].add_due(lane, block, start)
     }
   }
 
   due_count = drafts.sum(draft => draft.dues.size)
-  var calendar = Calendar<N> {
-    days: [],
-    dues: [],
-    due_blocks: [],
-    missed_value,
-    evenings: [],
-    ripened_since: [],
-  }
+  var calendar = Calendar<N> { days: [], dues: [], missed_value, evenings: [], ripened_since: [] }
 
-  calendar.days.reserve(day_count)
-  calendar.evenings.reserve(day_count)
-  calendar.ripened_since.reserve(day_count)
-  calendar.dues.reserve(due_count)
-  calendar.due_blocks.reserve(due_count)
+  calendar.days.reserve_exact(day_count)
+  calendar.evenings.reserve_exact(day_count)
+  calendar.ripened_since.reserve_exact(day_count)
+  calendar.dues.reserve_exact(due_count)
   var lasting = Lasting { by_day: drafts.map(draft => draft.ripening) }
   for day in 0..day_count { calendar.add_day(drafts[..day + 1], edit lasting) }
   calendar
+}
+
+// The bins that each block loses in one of the calendar's seasons, given those of each due.
+pub fn Calendar.losses_by_block(
+  self,
+  orchard: Orchard,
+  season: Season,
+  of_due: fn(Size) -> u32,
+) -> List<Int> {
+  var losses = orchard.blocks.map(block => Int(block.bins)), last_end = 0, due = 0
+  for at in reverse season.by_urgency {
+    (start, end) = ripe_workdays(orchard, season.windows[at])
+    if start == end { continue }
+    first_due = Int(@evenings[end - 1].dues.start)
+    (due, last_end) = (if end == last_end { due + 1 } else { first_due }, end)
+    losses[at] = of_due(due)
+  }
+
+  losses
 }
 
 // A day, while the seasons are being dealt into its lanes.
@@ -130,16 +146,14 @@ type Draft {
 }
 
 type DraftDue {
-  block: Row<u16> = [0; lane_count],
   first_day: Row<u16> = [0; lane_count],
   bins: Row<u32> = [0; lane_count],
   value: Row<u32> = [0; lane_count],
 }
 
-inline fn Draft.add_due(edit self, lane: Size, at: Size, block: Block, first_day: Size) {
+inline fn Draft.add_due(edit self, lane: Size, block: Block, first_day: Size) {
   if @due_counts[lane] == @dues.size { @dues.push(DraftDue {}) }
   edit due = @dues[@due_counts[lane]]
-  due.block[lane] = u16(at)
   due.first_day[lane] = u16(first_day)
   due.bins[lane] = u32(block.bins)
   due.value[lane] = u32(block.bin_value.units)
@@ -162,7 +176,6 @@ inline fn Calendar.add_day(edit self, drafts: [Draft], edit lasting: Lasting) {
   var oldest_due = drafts.size
   for due in draft.dues {
     @dues.push(Due { bins: packed<N>(due.bins), first_day: due.first_day, value: due.value })
-    @due_blocks.push(due.block)
     for k in 0..lane_count { lasting.ripe[k] -= due.bins[k] }
     for lane, first_day in due.first_day {
       lasting.by_day[first_day][lane] -= due.bins[lane]

@@ -279,23 +279,18 @@ pub simd fn Batch.outcomes(
 
   rates = Rates<N>(orchard)
   var harvest = Harvest<N>(orchard, tree), weeks = List<WeekRows<N>>()
-  var lost = orchard.blocks.map(block => [u32(block.bins); lane_count])
-  for at, due in @calendar.dues {
-    for lane, block in @calendar.due_blocks[at] {
-      lost[block][lane] -= N.unpack(due.bins[lane]).to_count()
-    }
-  }
-
+  var lost = List.filled(@calendar.dues.size, [u32(0); lane_count])
   harvest.census.count(tree, @turnover)
   for number, roster in tree.branches[0].rosters {
     weeks.push(@play_week(rates, tree, number, roster, edit harvest, (due, bins) => {
-      for lane, block in @calendar.due_blocks[due] { lost[block][lane] += bins[lane] }
+      lost[due] = bins
     }))
   }
 
   List.filled_by(@size, lane => {
+    losses = @calendar.losses_by_block(orchard, seasons[lane], due => lost[due][lane])
     blocks = List.filled_by(orchard.blocks.size, at => {
-      left = Int(lost[at][lane])
+      left = losses[at]
       picked = orchard.blocks[at].bins - left
       has_closed = seasons[lane].windows[at].last < 7 * tree.weeks
       if has_closed { Tally { picked, spoiled: left } } else { Tally { picked, on_tree: left } }

@@ -12,7 +12,10 @@ table Stance | fruit_percent: Int {
 
 type Crew = List<Headcount>
 
-type Search { simulator: read Simulator, bills: Map<Crew, Bill> }
+type Search { simulator: read Simulator, bills: Map<List<u16>, Bill> }
+
+// Thousands of crews are remembered, so they're kept small.
+fn packed(crew: Crew) -> List<u16> { crew.map(size => u16(size)) }
 
 // A plan for each stance. They all fit the beds, and none repeats another or one of the grower's.
 pub fn propose(simulator: Simulator) -> List<Plan> {
@@ -62,13 +65,15 @@ type Score { cost: i128, jobs: Int }
 
 Score is Ordered
 
+fn Search.is_billed(self, crew: Crew) -> Bool { @bills.has(packed(crew)) }
+
 fn Search.add_bills(edit self, crews: [Crew]) {
-  for at, bill in @simulator.bills(crews) { @bills[crews[at]] = bill }
+  for at, bill in @simulator.bills(crews) { @bills[packed(crews[at])] = bill }
 }
 
 // The crew has to have been billed.
 fn Search.score(self, stance: Stance, crew: Crew) -> Score {
-  bill = @bills[crew]
+  bill = @bills[packed(crew)]
   cost = stance.fruit_percent * bill.lost_fruit + 100 * (bill.wages + bill.hiring)
   Score { cost, jobs: crew.sum() }
 }
@@ -86,7 +91,7 @@ fn Search.keep_if_better(self, stance: Stance, crew: Crew, edit best: Best) -> B
 // Improves on the best of `starts` in ever smaller steps, until no change of one picker helps.
 fn Search.climb(edit self, stance: Stance, starts: [Crew], most_sweeps: Size? = none) -> Crew {
   for chunk in starts.chunks(max_lookahead) {
-    @add_bills(chunk.filter(crew => not @bills.has(crew)))
+    @add_bills(chunk.filter(crew => not @is_billed(crew)))
   }
 
   var best = Best { crew: starts[0], score: @score(stance, starts[0]) }
@@ -116,7 +121,7 @@ fn Search.try_moves(
   var helpful = List<Move>()
   for at, move in moves {
     crew = move.apply(best.crew, step, @simulator.orchard.beds)
-    if not @bills.has(crew) { @add_bills(@crews_ahead(moves[at..], step, best.crew)) }
+    if not @is_billed(crew) { @add_bills(@crews_ahead(moves[at..], step, best.crew)) }
     if @keep_if_better(stance, crew, edit best) { helpful.push(move) }
   }
 
@@ -134,7 +139,7 @@ fn Search.crews_ahead(self, moves: [Move], step: Int, from: Crew) -> List<Crew> 
     if crews.size == max_lookahead { break }
     if crews.size >= min_lookahead and move.first != moves[at - 1].first { break }
     crew = move.apply(from, step, @simulator.orchard.beds)
-    if not @bills.has(crew) { crews.push(crew) }
+    if not @is_billed(crew) { crews.push(crew) }
   }
 
   crews

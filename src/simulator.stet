@@ -55,7 +55,7 @@ fn lay_out<N: Whole>(orchard: Orchard, draws: Draws) -> List<Batch<N>> {
 }
 
 // Enough to keep the cores evenly busy, and few enough that each part's scratch space is reused.
-const part_count = 64
+const part_count = 32
 
 // What all the seasons cost together, for each crew. The search asks this of thousands of plans.
 pub fn Simulator.bills(self, crews: [List<Headcount>]) -> List<Bill> {
