@@ -201,6 +201,7 @@ const work_offset = 499.5
 const bins_per_work = 1.0 / full_bin
 
 inline fn WeekRows.pick_for_day(edit self, rates: Rates<N>, day: Day<N>, edit paces: Paces<N>) {
+  var pickable = row_of<N>(0)
   for k in 0..lane_count {
     pace = paces[0][k]
     ripe = @backlog[k] + day.ripening[k]
@@ -217,8 +218,13 @@ inline fn WeekRows.pick_for_day(edit self, rates: Rates<N>, day: Day<N>, edit pa
     @part_bin[k] = if is_out & (ripe <= capacity) { -work_offset } else { unfinished }
     @bins_picked[k] += lesser(ripe, capacity)
     @backlog[k] = greater(ripe - capacity, 0)
-    for ahead in 0..6 {
-      paces[ahead][k] = if is_picking { paces[ahead + 1][k] } else { paces[ahead][k] }
+    pickable[k] = if is_out { ripe } else { 0 }
+  }
+
+  // Inside the loop above, this would keep the F64 version from being vectorized.
+  for ahead in 0..6 {
+    for k in 0..lane_count {
+      paces[ahead][k] = if pickable[k] > 0 { paces[ahead + 1][k] } else { paces[ahead][k] }
     }
   }
 }
