@@ -39,11 +39,11 @@ spec fn only_picks_ripe(before: Crop, after: Crop, day: Int) -> Bool {
 
 // Picks up to `bins` ripe bins, and returns how many. The most urgent crop is the first.
 fn pick(edit crops: [Crop], day: Int, bins: Size) -> Size {
-  tested claim result <= bins
-  tested claim every at in 0..crops.size { only_picks_ripe((old crops)[at], crops[at], day) }
+  claim result <= bins
+  claim every at in 0..crops.size { only_picks_ripe((old crops)[at], crops[at], day) }
 
   // A block is touched only when no block before it has ripe fruit left.
-  tested claim every at in 0..crops.size {
+  claim every at in 0..crops.size {
     every earlier in 0..at {
       if crops[earlier].has_ripe_fruit(day) { crops[at] == (old crops)[at] }
     }
@@ -75,9 +75,9 @@ pub data Workday { day: Int, is_rainy: Bool, hours: Size, pace: Size }
 // `part_bin` is the work on a bin that isn't full yet, which is kept for the next day.
 pub fn pick_for_day(edit crops: [Crop], edit part_bin: Size, today: Workday) -> Size {
   // Nothing is picked during rain, or before it's ripe.
-  tested claim if today.is_rainy { crops == old crops and result == 0 }
-  tested claim every at in 0..crops.size { only_picks_ripe((old crops)[at], crops[at], today.day) }
-  tested claim result <= today.hours
+  claim if today.is_rainy { crops == old crops and result == 0 }
+  claim every at in 0..crops.size { only_picks_ripe((old crops)[at], crops[at], today.day) }
+  claim result <= today.hours
 
   if today.is_rainy or today.pace == 0 { return 0 }
 

@@ -21,14 +21,14 @@ type InSeason { start: Size = 0, end: Size = 0, longest_window: Int }
 // Plays a season with `crew[week]` jobs in each week.
 pub fn play(orchard: Orchard, season: Season, crew: [Headcount]) -> Outcome {
   // Every bin of every block is counted once.
-  tested claim result.blocks.size == orchard.blocks.size
-  tested claim every at, tally in result.blocks {
+  claim result.blocks.size == orchard.blocks.size
+  claim every at, tally in result.blocks {
     tally.picked + tally.spoiled + tally.on_tree == orchard.blocks[at].bins
   }
 
   // Every week pays its guarantee, and no work goes unpaid.
-  tested claim result.weeks.size == crew.size
-  tested claim every week in result.weeks {
+  claim result.weeks.size == crew.size
+  claim every week in result.weeks {
     week.paid_hours >= orchard.terms.guaranteed_hours and week.paid_hours >= week.worked_hours
   }
 
@@ -61,8 +61,8 @@ fn play_week(
   edit in_season: InSeason,
   edit crops: [Crop],
 ) -> Week {
-  tested claim every at in 0..crops.size { crops[at].bins == (old crops)[at].bins }
-  tested claim result.paid_hours == max(result.worked_hours, orchard.terms.guaranteed_hours)
+  claim every at in 0..crops.size { crops[at].bins == (old crops)[at].bins }
+  claim result.paid_hours == max(result.worked_hours, orchard.terms.guaranteed_hours)
 
   terms = orchard.terms
   (gain, full_pace) = (i32(orchard.pickers.daily_gain()), i32(orchard.pickers.full_pace()))
