@@ -5,10 +5,9 @@
 // order of urgency anywhere: the blocks after the cut are touched only when they're all that's
 // left. So what remains of them is the least, over all mornings so far, of that morning's backlog
 // plus what has ripened of them since. The rest of the backlog is in the blocks before the cut.
-import arrays
 import time
 import ./orchard { Block, Orchard, full_bin }
-import ./rows { Row, Whole, any_lane, lane_count, lesser, row_of }
+import ./rows { Row, Whole, any_lane, lane_count, lesser, row_by, row_of }
 import ./season { Season, Window }
 
 pub type Calendar<N: Whole> {
@@ -208,13 +207,15 @@ inline fn Calendar.add_day(edit self, drafts: [Draft], edit lasting: Lasting) {
   lasting.since.reverse()
   start = @ripened_since.size
   for rows in lasting.since.chunks(stride) {
-    @ripened_since.push(arrays.filled_by(at => packed<N>(rows[at])))
+    var chunk = [packed<N>(rows[0]); stride]
+    for at, row in rows { chunk[at] = packed<N>(row) }
+    @ripened_since.push(chunk)
   }
 
   @days.push(Day {
-    ripening: arrays.map(draft.ripening, bins => N.from_count(i32(bins))),
-    dry_hours: arrays.map(draft.dry_hours, hours => N.from_count(hours)),
-    safe_backlog: arrays.map(safe, bins => N.from_count(i32(bins))),
+    ripening: row_by(k => N.from_count(i32(draft.ripening[k]))),
+    dry_hours: row_by(k => N.from_count(draft.dry_hours[k])),
+    safe_backlog: row_by(k => N.from_count(i32(safe[k]))),
   })
 
   @evenings.push(Evening {
@@ -225,7 +226,7 @@ inline fn Calendar.add_day(edit self, drafts: [Draft], edit lasting: Lasting) {
   })
 }
 
-inline fn packed<N: Whole>(bins: Row<u32>) -> Row<N.Packed> { arrays.map(bins, it => N.pack(it)) }
+inline fn packed<N: Whole>(bins: Row<u32>) -> Row<N.Packed> { row_by(k => N.pack(bins[k])) }
 
 // The backlog once a day's unpicked dues have spoiled. `mornings` has a stride of zeros, and then
 // each morning's backlog so far. `bounds` is scratch space, with a row for each day. `on_loss` gets

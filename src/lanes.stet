@@ -2,7 +2,6 @@
 //
 // The lanes use `+%` and `wrap` only to keep overflow tests out of the vector loops, and nothing
 // wraps. The largest number is a batch's lost fruit at orchard.stet's limits, which fits a u64.
-import hint
 import ./calendar { Calendar, Day, stride }
 import ./crew_tree { CrewTree }
 import ./crop { Tally }
@@ -108,7 +107,6 @@ inline fn Batch.play_week(
   zeros = row_of<N>(0)
   var paces = [zeros; 7]
   if not find_paces(rates, stayers, harvest.practice[..number], edit paces) {
-    hint.cold_path()
     all_stayers = harvest.census.count_all(tree, @turnover, roster, number)
     _ = find_paces(rates, all_stayers, harvest.practice[..number], edit paces)
   }

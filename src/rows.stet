@@ -6,6 +6,12 @@ pub const lane_count = 16
 // One value for each season.
 pub type Row<T> = [T; lane_count]
 
+pub inline fn row_by<T: Plain>(in_lane: fn(masks.Lane16) -> T) -> Row<T> {
+  var row = [in_lane(0); lane_count]
+  for k in 0..lane_count { row[k] = in_lane(k) }
+  row
+}
+
 pub inline fn any_lane(holds: fn(masks.Lane16) -> Bool) -> Bool { masks.bitmask_x16(holds) != 0 }
 
 // A float that holds whole numbers, exactly. Vectors can divide floats but not integers, and they

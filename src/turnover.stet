@@ -3,7 +3,6 @@
 // nothing else about the jobs.
 //
 // The `+%` only keeps overflow tests out of the vector loops. No count is above `max_crew`.
-import hint
 import ./crew_tree { CrewTree, Roster, word_size }
 import ./orchard { Headcount, Orchard }
 import ./rows { Row, lane_count }
@@ -62,7 +61,6 @@ pub fn Census.new(tree: CrewTree) -> Census {
 
 // Counts every roster's pickers in another batch.
 pub simd fn Census.count(edit self, tree: CrewTree, turnover: Turnover) {
-  hint.no_inline()
   for strand in tree.strands {
     follow_jobs(
       edit @filled[strand.in_strands..Int(strand.in_strands) + strand.weeks],
