@@ -1,8 +1,10 @@
 import ./samples { block, steady }
 
 test "a cheaper plan is passed over if it needs one bed too many in any week" {
-  simulator = Simulator(steady(2, [block(2000, 0, 13)]), 1, 1)
   crowded = Plan { name: "crowded", crew: [10, 11] }
+  var orchard = steady(2, [block(2000, 0, 13)])
+  orchard.plans.push(crowded)
+  simulator = Simulator(orchard, 1, 1)
   advice = advise(simulator, [
     crowded,
     Plan { name: "few", crew: [2, 2] },

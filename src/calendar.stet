@@ -33,7 +33,7 @@ type Evening<N: Whole> {
   dues: Span,
   // The lasting bins that have ripened since each of the mornings that can matter.
   ripened_since: Span,
-  first_morning: u16,
+  first_morning: u16,  // where those start among the `mornings` that `spoil` is given
 }
 
 // A block on its last working day, in each lane that has one. The others have no bins.
@@ -163,7 +163,7 @@ inline fn Draft.add_due(edit self, lane: Size, block: Block, first_day: Size) {
 type Lasting {
   by_day: List<Row<u32>>,
   ripe: Row<u32> = [0; lane_count],
-  since: List<Row<u32>> = [],
+  since: List<Row<u32>> = [],  // scratch space for a day's `ripened_since`
 }
 
 // Adds the last of these days.
@@ -183,7 +183,8 @@ inline fn Calendar.add_day(edit self, drafts: [Draft], edit lasting: Lasting) {
   }
 
   // A morning can only matter if fruit has ripened since that's now due, and some that's less
-  // urgent was already ripe.
+  // urgent was already ripe. Going back, a lane stays open until the morning on which the last of
+  // its dues ripened. A backlog no larger than what has ripened since then and lasts is safe.
   var since = [u32(0); lane_count], safe = copy lasting.ripe, is_open = copy draft.due_counts
   var first_morning = drafts.size
   lasting.since.clear()
@@ -202,6 +203,7 @@ inline fn Calendar.add_day(edit self, drafts: [Draft], edit lasting: Lasting) {
     if matters { lasting.since.push(since) }
   }
 
+  // All that's lasting has ripened since any earlier morning, so those can fill out a stride.
   padding = lasting.since.size.round_up(stride) - lasting.since.size
   lasting.since.grow_by(padding, lasting.ripe)
   lasting.since.reverse()

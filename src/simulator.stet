@@ -54,11 +54,19 @@ fn lay_out<N: Whole>(orchard: Orchard, draws: Draws) -> List<Batch<N>> {
   parallel.filled_by(draws.batch_count(), at => Batch<N>(orchard, draws.of_batch(orchard, at)))
 }
 
+// The batches' tables and their kind of float are chosen for crews of up to `most_jobs`.
+pub fn Simulator.can_play(self, crews: [List<Headcount>]) -> Bool {
+  most_jobs = @orchard.most_jobs()
+  crews.all(crew => crew.all(headcount => headcount <= most_jobs))
+}
+
 // Enough to keep the cores evenly busy, and few enough that each part's scratch space is reused.
 const part_count = 32
 
 // What all the seasons cost together, for each crew. The search asks this of thousands of plans.
 pub fn Simulator.bills(self, crews: [List<Headcount>]) -> List<Bill> {
+  require @can_play(crews)
+
   tree = CrewTree(@orchard.weeks(), crews)
   by_part = match @batches {
     :narrow(batches) => bill_parts(@orchard, batches, tree)
@@ -85,6 +93,8 @@ const crews_at_once = 8
 // How each crew's seasons end. The grower is shown these, so each season is checked against the
 // plain run, which is the code that's proved.
 pub fn Simulator.ledgers(self, crews: [List<Headcount>]) -> List<Ledger> {
+  require @can_play(crews)
+
   crews.chunks(crews_at_once).list().flat_map(chunk => {
     trees = chunk.map(crew => CrewTree(@orchard.weeks(), [crew]))
     parallel.fold(
