@@ -58,25 +58,43 @@ Proved:
 - In the plain run, which plays one season at a time, each block's picked, spoiled and unpicked bins
   add up to its crop. Rounding a block's averages for the report keeps that sum.
 - In the plain run, each week's paid hours are at least the guarantee and at least the hours worked.
-- In the plain run, a day's picking takes nothing in the rain or outside a block's window, and an
-  hour's picking takes nothing from a block while one that's ranked ahead has ripe fruit left.
-  Ranking the blocks, and handing each day its weather and windows, are only tested.
+- In the plain run, a day's picking takes nothing in the rain or outside a block's window. Of the
+  blocks that it's handed, it takes nothing from one while another that's ranked ahead has ripe
+  fruit left. Ranking the blocks, and handing each day its weather and the blocks that are in
+  season, are only tested.
 
 Checked on every run: each season of each plan in the report is replayed by the plain run, and the
-program stops if a lane differs. That the lanes match is also tested on generated orchards and at
-the file's limits, but it isn't proved.
+program stops if a lane differs. The lanes and the plain run are also tested against a model that
+goes hour by hour and picker by picker, on generated orchards, and the lanes are tested at the
+file's limits. That they match isn't proved, and nor is it that the lanes' floats stay exact.
 
 Only tested: reading the file, the random draws, learning and turnover, turning hours and bins into
 money, the averages, the printed report and the search. The search climbs from good plans to better
 ones, so it can miss the very cheapest.
 
 ## Speed
-On four cores with AVX-512, the example takes 0.3 s. An orchard of 100 blocks, 14 weeks and 280
-pickers takes 9 s, or 16 s with AVX2. The time grows with the seasons, the crew and the cube of the
-weeks, so thousands of pickers over a whole year are out of practical reach. For a quicker, rougher
+On four cores with AVX-512, the example takes 0.04 s. [examples/large.json](examples/large.json) has
+100 blocks, 14 weeks and about 300 pickers. Its 2,000 seasons take about 0.45 s and 21 MB, or 0.9 s
+with AVX2.
+
+The time grows with the seasons and the cube of the weeks, and less with the crew. A whole year with
+1,000 blocks and 5,000 beds takes 8 s for 64 seasons. Memory grows with the seasons, and is higher
+if there are thousands of beds or the windows differ greatly in length. For a quicker, rougher
 answer, lower `--seasons`.
 
 ## The code
 In src/, `orchard` reads the file and `season` draws the luck. `plain` and `crop` define a season's
-rules, and `lanes` is their vector version. `simulator` runs them on all cores for `search`, which
-proposes plans, and for `advice`, which chooses one by its `summary`. `report` lays out the tables.
+rules, and `lanes` is their vector version, with these to help it:
+
+- `calendar` lets a lane keep one count of ripe bins, and still tell which blocks spoil.
+- `turnover` counts pickers by how long they've stayed, from a bit for each job.
+- `crew_tree` finds the weeks and jobs that plans share, so that those are played once.
+- `grouping` puts seasons that lose fruit at the same times in the same batch.
+- `rows` has the vectors, and the floats that hold whole numbers.
+
+`simulator` runs them on all cores for `search`, which proposes plans, and for `advice`, which
+chooses one by the `summary` of its `ledger`. `report` lays out the tables.
+
+hourly.tests and plain_search.tests keep the season and the search as they were before tuning, for
+the tests to compare with. A small edit to `lanes` can stop its day from being vectorized, with no
+warning, so time both the large example and one with 5,000 beds afterward.
