@@ -15,8 +15,33 @@ pub data Season {
   turnover_key: u32,
 }
 
+// The most urgent block is the one that spoils first, then the one whose bins are worth most, and
+// then the one that's listed first.
+spec fn is_more_urgent(blocks: [Block], windows: [Window], one: Int, other: Int) -> Bool {
+  require 0 <= one < blocks.size, 0 <= other < blocks.size, windows.size == blocks.size
+
+  if windows[one].last != windows[other].last { return windows[one].last < windows[other].last }
+  (value, other_value) = (blocks[one].bin_value.units, blocks[other].bin_value.units)
+  if value != other_value { value > other_value } else { one < other }
+}
+
+// The order has every block once, and each is more urgent than all that follow it.
+pub spec fn is_ranking(blocks: [Block], windows: [Window], order: [u16]) -> Bool {
+  windows.size == blocks.size
+    and order.size == blocks.size
+    and (every at in order { at < blocks.size })
+    and (every at in 0..blocks.size {
+      any listed in order { listed == at }
+    })
+    and every later in 0..order.size {
+      every rank in 0..later { is_more_urgent(blocks, windows, order[rank], order[later]) }
+    }
+}
+
 // Draws the season with this number. It's the same however many others are drawn.
 pub fn Season.draw(orchard: Orchard, seed: Int, number: Size) -> Season {
+  claim is_ranking(orchard.blocks, result.windows, result.by_urgency)
+
   var rng = random.stream(seed, number)
   turnover_key = u32.wrap(rng.next())
   year_shift = draw_shift(edit rng, orchard.weather.shift_days)
@@ -55,15 +80,30 @@ fn draw_rain(edit rng: random.Rng, weather: Weather) -> List<Bool> {
 // From 0.0 to 99.9.
 fn draw_percent(edit rng: random.Rng) -> Percent { Percent.units(rng.below(1000)) }
 
-// The most urgent block is the one that spoils first, then the one whose bins are worth most, and
-// then the one that's listed first. Those are packed into one number, which sorts fastest: dates
-// are fewer than 2^22 days apart, a price is under 2^30 cents, and there are under 2^10 blocks.
+// What makes a block urgent is packed into one number, which sorts fastest: dates are fewer than
+// 2^22 days apart, a price is under 2^30 cents, and there are under 2^10 blocks.
 fn rank_blocks(blocks: [Block], windows: [Window]) -> List<u16> {
+  proved require windows.size == blocks.size <= 1 << 10
+  claim is_ranking(blocks, windows, result)
+
   var keys = List.filled_by(blocks.size, at => {
     (windows[at].last * (1 << 30) - blocks[at].bin_value.units) * (1 << 10) + at
   })
 
+  spec unsorted = keys
+  prove every at, key in unsorted { key.floor_mod(1 << 10) == at }
+  prove unsorted.all_distinct(key => key)
   numbers.sort_ints(edit keys)
+  proof permutation_has_same_items(keys, unsorted)
+  proof permutation_distinct(keys, unsorted, key => key)
+  prove every key in keys {
+    key.floor_mod(1 << 10) < blocks.size and unsorted[key.floor_mod(1 << 10)] == key
+  }
+
+  prove every later in 0..keys.size {
+    every rank in 0..later { keys[rank] < keys[later] }
+  }
+
   keys.map(key => u16(key.floor_mod(1 << 10)))
 }
 
