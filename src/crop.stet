@@ -28,8 +28,23 @@ pub fn Crop.end_day(edit self, day: Int) {
   }
 }
 
+pub spec fn is_waiting(crop: Crop, day: Int) -> Bool {
+  crop.window.first <= day and day <= crop.window.last and crop.tally.on_tree != 0
+}
+
+pub spec fn bins_picked(crops: [Crop]) -> Int { crops.sum(crop => crop.tally.picked) }
+
+// A block is touched only when no block before it has ripe fruit left.
+spec fn picks_in_order(before: [Crop], after: [Crop], day: Int) -> Bool {
+  after.size == before.size and every at in 0..after.size {
+    every earlier in 0..at {
+      if is_waiting(after[earlier], day) { after[at] == before[at] }
+    }
+  }
+}
+
 // All that picking on this day may do to a block: take bins off the tree while they're ripe.
-spec fn only_picks_ripe(before: Crop, after: Crop, day: Int) -> Bool {
+pub spec fn only_picks_ripe(before: Crop, after: Crop, day: Int) -> Bool {
   after.bins == before.bins
     and after.window == before.window
     and after.tally.spoiled == before.tally.spoiled
@@ -39,19 +54,18 @@ spec fn only_picks_ripe(before: Crop, after: Crop, day: Int) -> Bool {
 
 // Picks up to `bins` ripe bins, and returns how many. The most urgent crop is the first.
 fn pick(edit crops: [Crop], day: Int, bins: Size) -> Size {
-  claim result <= bins
+  claim result == bins_picked(crops) - bins_picked(old crops)
   claim every at in 0..crops.size { only_picks_ripe((old crops)[at], crops[at], day) }
+  claim picks_in_order(old crops, crops, day)
 
-  // A block is touched only when no block before it has ripe fruit left.
-  claim every at in 0..crops.size {
-    every earlier in 0..at {
-      if crops[earlier].has_ripe_fruit(day) { crops[at] == (old crops)[at] }
-    }
-  }
+  // It picks all that it's asked to, unless the ripe fruit runs out.
+  claim result <= bins
+  claim result == bins or every crop in crops { not is_waiting(crop, day) }
 
   var wanted = bins
   for done, edit crop in crops {
-    invariant every at in 0..done { wanted == 0 or not crops[at].has_ripe_fruit(day) }
+    invariant every at in 0..done { wanted == 0 or not is_waiting(crops[at], day) }
+    invariant bins_picked(crops) + wanted == bins_picked(old crops) + bins
 
     if not crop.has_ripe_fruit(day) { continue }
     taken = min(wanted, crop.tally.on_tree)
@@ -74,10 +88,24 @@ pub data Workday { day: Int, is_rainy: Bool, hours: Size, pace: Size }
 // Picks until the day or the ripe fruit runs out, and returns how many hours were begun.
 // `part_bin` is the work on a bin that isn't full yet, which is kept for the next day.
 pub fn pick_for_day(edit crops: [Crop], edit part_bin: Size, today: Workday) -> Size {
+  proved require part_bin < full_bin
+  claim part_bin < full_bin
+
   // Nothing is picked during rain, or before it's ripe.
   claim if today.is_rainy { crops == old crops and result == 0 }
   claim every at in 0..crops.size { only_picks_ripe((old crops)[at], crops[at], today.day) }
+  claim picks_in_order(old crops, crops, today.day)
+
+  // No bin is picked without the hours that it takes.
   claim result <= today.hours
+  claim (bins_picked(crops) - bins_picked(old crops)) * full_bin
+    <= old part_bin + today.pace * result
+
+  // On a dry day, ripe fruit is only left once the crew has picked all that it can.
+  claim if not today.is_rainy and crops.any(crop => is_waiting(crop, today.day)) {
+    bins_picked(crops) - bins_picked(old crops)
+      == (old part_bin + today.pace * today.hours) / full_bin
+  }
 
   if today.is_rainy or today.pace == 0 { return 0 }
 

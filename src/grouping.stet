@@ -26,6 +26,8 @@ pub fn group(orchard: Orchard, seed: Int, count: Size, crew: [Headcount]) -> Lis
 
 // A bit for each 32nd of the harvest, which is set if fruit is lost in it.
 fn loss_times(orchard: Orchard, season: Season, crew: [Headcount]) -> u32 {
+  proved require season.is_ranked(orchard)
+
   days = 7 * orchard.weeks()
   var times: u32 = 0
   for at, tally in plain.play(orchard, season, crew).blocks {

@@ -26,7 +26,7 @@ spec fn is_more_urgent(blocks: [Block], windows: [Window], one: Int, other: Int)
 }
 
 // The order has every block once, and each is more urgent than all that follow it.
-pub spec fn is_ranking(blocks: [Block], windows: [Window], order: [u16]) -> Bool {
+spec fn is_ranking(blocks: [Block], windows: [Window], order: [u16]) -> Bool {
   windows.size == blocks.size
     and order.size == blocks.size
     and (every at in order { at < blocks.size })
@@ -38,9 +38,13 @@ pub spec fn is_ranking(blocks: [Block], windows: [Window], order: [u16]) -> Bool
     }
 }
 
+pub spec fn Season.is_ranked(self, orchard: Orchard) -> Bool {
+  is_ranking(orchard.blocks, @windows, @by_urgency)
+}
+
 // Draws the season with this number. It's the same however many others are drawn.
 pub fn Season.draw(orchard: Orchard, seed: Int, number: Size) -> Season {
-  claim is_ranking(orchard.blocks, result.windows, result.by_urgency)
+  claim result.is_ranked(orchard)
 
   var rng = random.stream(seed, number)
   turnover_key = u32.wrap(rng.next())

@@ -23,6 +23,8 @@ type Draws { seed: Int, numbers: List<u32> }
 fn Draws.batch_count(self) -> Size { @numbers.size.ceil_div(lane_count) }
 
 fn Draws.of_batch(self, orchard: Orchard, batch: Size) -> List<Season> {
+  claim every season in result { season.is_ranked(orchard) }
+
   numbers = @numbers[batch * lane_count..].first_items(lane_count)
   numbers.map(number => Season.draw(orchard, @seed, number))
 }
@@ -122,6 +124,8 @@ fn Simulator.replay(
   tree: CrewTree,
   edit ledger: Ledger,
 ) {
+  proved require every season in seasons { season.is_ranked(@orchard) }
+
   outcomes = match @batches {
     :narrow(batches) => batches[batch].outcomes(@orchard, seasons, tree)
     :wide(batches) => batches[batch].outcomes(@orchard, seasons, tree)
