@@ -98,7 +98,7 @@ pub fn pick_for_day(edit crops: [Crop], edit part_bin: Size, today: Workday) -> 
 
   // No bin is picked without the hours that it takes.
   claim result <= today.hours
-  claim (bins_picked(crops) - bins_picked(old crops)) * full_bin
+  claim (bins_picked(crops) - bins_picked(old crops)) * full_bin + part_bin
     <= old part_bin + today.pace * result
 
   // On a dry day, ripe fruit is only left once the crew has picked all that it can.

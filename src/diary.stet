@@ -108,3 +108,15 @@ pub spec fn is_fair_season(orchard: Orchard, season: Season, outcome: Outcome) -
       }
   }
 }
+
+pub spec fn dry_workdays(orchard: Orchard, season: Season, start: Int, end: Int) -> Int {
+  range_list(start, end).count(day => is_dry_workday(orchard, season, day))
+}
+
+// Even at full speed the week's bins take its hours, and its dry working days have room for them.
+pub spec fn has_true_hours(orchard: Orchard, season: Season, number: Int, week: Week) -> Bool {
+  top_pace = week.pickers * orchard.pickers.full_bins_per_hour.units
+  days = dry_workdays(orchard, season, 7 * number, 7 * number + 7)
+  week.bins_picked * full_bin <= top_pace * week.worked_hours
+    and week.worked_hours <= orchard.terms.hours_per_day * days
+}

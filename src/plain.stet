@@ -4,7 +4,10 @@ part proofs/plain
 
 import masks
 import ./crop { Crop, Tally, Workday, bins_picked, is_waiting, only_picks_ripe, pick_for_day }
-import ./diary { Diary, has_dry_workday, is_dry_workday, is_fair_day, is_fair_season, is_fair_week }
+import ./diary {
+  Diary, dry_workdays, has_dry_workday, has_true_hours, is_dry_workday, is_fair_day, is_fair_season,
+  is_fair_week,
+}
 import ./orchard { Headcount, Orchard, Pickers, full_bin }
 import ./outcome { Outcome, Week }
 import ./season { Season, Window, job_ticket, quit_roll, quit_threshold }
@@ -51,6 +54,9 @@ pub fn play(orchard: Orchard, season: Season, crew: [Headcount]) -> Outcome {
     week.paid_hours >= orchard.terms.guaranteed_hours and week.paid_hours >= week.worked_hours
   }
 
+  // The hours worked are enough for the bins, and none of them is on a wet day or a day off.
+  claim every number, week in result.weeks { has_true_hours(orchard, season, number, week) }
+
   order = season.by_urgency
   var crops = order.map(at => Crop(orchard.blocks[at].bins, season.windows[at]))
   var in_season = InSeason(season), staff = Staff(orchard.pickers, crew.size), weeks = List<Week>()
@@ -68,6 +74,8 @@ pub fn play(orchard: Orchard, season: Season, crew: [Headcount]) -> Outcome {
     invariant every it in crops {
       it.tally.picked == 0 or has_dry_workday(orchard, season, it.window, 7 * week)
     }
+
+    invariant every number, it in weeks { has_true_hours(orchard, season, number, it) }
 
     staff.resize(week, headcount)
     weeks.push(
@@ -110,6 +118,7 @@ fn play_week(
       or has_dry_workday(orchard, season, it.window, 7 * week + 7)
   }
 
+  claim has_true_hours(orchard, season, week, result)
   claim result.paid_hours == max(result.worked_hours, orchard.terms.guaranteed_hours)
 
   in_season.open_until(crops, 7 * week + 6)
@@ -124,6 +133,10 @@ fn play_week(
     invariant first <= in_season.start and in_season.covers(crops, 7 * week + weekday, 7 * week + 6)
     invariant have_pace(orchard, intakes) and pickers == intakes.sum(it => Int(it.pickers))
     invariant part_bin < full_bin
+    invariant (picked(crops).sum() - picked(monday).sum()) * full_bin + part_bin
+      <= pickers * orchard.pickers.full_bins_per_hour.units * worked_hours
+    invariant worked_hours
+      <= orchard.terms.hours_per_day * dry_workdays(orchard, season, 7 * week, 7 * week + weekday)
     invariant every at, it in crops {
       it.tally.spoiled == monday[at].tally.spoiled
         and it.window == monday[at].window
@@ -220,12 +233,18 @@ inline fn play_day(
     picked(old crops),
     picked(crops),
   )
+  claim result <= if is_dry_workday(orchard, season, day) { orchard.terms.hours_per_day } else { 0 }
+  claim (picked(crops).sum() - picked(old crops).sum()) * full_bin + part_bin
+    <= old part_bin
+      + intakes.sum(it => Int(it.pickers)) * orchard.pickers.full_bins_per_hour.units * result
 
   terms = orchard.terms
   if day % 7 >= terms.days_per_week { return 0 }
 
   pace = intakes.sum(it => Int(it.pickers) * it.pace)
-  proof pace_of_beginners(intakes, orchard.pickers.starting_bins_per_hour.units)
+  proof pace_of_crew(
+    intakes, orchard.pickers.starting_bins_per_hour.units, orchard.pickers.full_bins_per_hour.units,
+  )
   today = Workday { day, is_rainy: season.is_rainy[day], hours: terms.hours_per_day, pace }
   hours = pick_for_day(edit crops[in_season.start..in_season.end], edit part_bin, today)
   proof picked_within(old crops, crops, in_season.start, in_season.end)

@@ -16,7 +16,11 @@ spec fn are_in_order(orchard: Orchard, season: Season, crops: [Crop]) -> Bool {
 }
 
 spec fn have_pace(orchard: Orchard, intakes: [Intake]) -> Bool {
-  every it in intakes { it.pace >= orchard.pickers.starting_bins_per_hour.units }
+  every it in intakes {
+    orchard.pickers.starting_bins_per_hour.units
+      <= it.pace
+      <= orchard.pickers.full_bins_per_hour.units
+  }
 }
 
 spec fn InSeason.suits(self, crops: [Crop]) -> Bool {
@@ -58,9 +62,10 @@ proof fn picked_within(before: [Crop], after: [Crop], start: Int, end: Int) {
   prove before == before[..start] + before[start..end] + before[end..]
 }
 
-proof fn pace_of_beginners(intakes: [Intake], least: Int) {
-  require every it in intakes { it.pace >= least }
+proof fn pace_of_crew(intakes: [Intake], least: Int, most: Int) {
+  require every it in intakes { least <= it.pace <= most }
   claim intakes.sum(it => Int(it.pickers) * it.pace) >= intakes.sum(it => Int(it.pickers)) * least
+  claim intakes.sum(it => Int(it.pickers) * it.pace) <= intakes.sum(it => Int(it.pickers)) * most
 
-  if intakes.size > 0 { pace_of_beginners(intakes[..intakes.size - 1], least) }
+  if intakes.size > 0 { pace_of_crew(intakes[..intakes.size - 1], least, most) }
 }
