@@ -12,6 +12,8 @@ const pool_size = 2048
 
 // The seasons' numbers, in an order that suits crews like this one.
 pub fn group(orchard: Orchard, seed: Int, count: Size, crew: [Headcount]) -> List<u32> {
+  claim result.size == count
+
   var numbers = List.filled_by(count, number => u32(number))
   var losses = parallel.filled_by(count, number => {
     loss_times(orchard, Season.draw(orchard, seed, number), crew)

@@ -1,7 +1,7 @@
 // Adds up a plan's seasons as they're played, and keeps just what its summary needs.
 import ./crop { Tally }
 import ./orchard { Orchard, Tenths }
-import ./outcome { Bill, Outcome }
+import ./outcome { Bill, Outcome, counts_every_bin }
 
 pub data Ledger {
   bill: Bill = Bill {},
@@ -20,7 +20,22 @@ pub data WeekLedger {
   paid_hours: List<u8> = [],
 }
 
+// No bin has been dropped or doubled.
+pub spec fn Ledger.keeps_the_rules(self, orchard: Orchard) -> Bool {
+  counts_every_bin(orchard, @blocks, @costs.size)
+}
+
+spec fn is_sum(sums: [Tally], these: [Tally], those: [Tally]) -> Bool {
+  sums.size == these.size and sums.size == those.size and every at, sum in sums {
+    sum.picked == these[at].picked + those[at].picked
+      and sum.spoiled == these[at].spoiled + those[at].spoiled
+      and sum.on_tree == these[at].on_tree + those[at].on_tree
+  }
+}
+
 pub fn Ledger.new(orchard: Orchard) -> Ledger {
+  claim result.keeps_the_rules(orchard) and result.season_count() == 0
+
   Ledger {
     blocks: List.filled(orchard.blocks.size, Tally {}),
     weeks: List.filled(orchard.weeks(), WeekLedger {}),
@@ -30,6 +45,10 @@ pub fn Ledger.new(orchard: Orchard) -> Ledger {
 pub fn Ledger.season_count(self) -> Size { @costs.size }
 
 pub fn Ledger.add(edit self, orchard: Orchard, outcome: Outcome) {
+  proved require @keeps_the_rules(orchard) and counts_every_bin(orchard, outcome.blocks, 1)
+  claim @keeps_the_rules(orchard) and @season_count() == (old self).season_count() + 1
+  claim is_sum(@blocks, old @blocks, outcome.blocks)
+
   bill = outcome.bill(orchard)
   @bill.add(bill)
   @costs.push(Int(bill.total()))
@@ -46,7 +65,12 @@ pub fn Ledger.add(edit self, orchard: Orchard, outcome: Outcome) {
   }
 }
 
-pub fn Ledger.merge(edit self, other: Ledger) {
+pub fn Ledger.merge(edit self, orchard: Orchard, other: Ledger) {
+  proved require @keeps_the_rules(orchard) and other.keeps_the_rules(orchard)
+  claim @keeps_the_rules(orchard)
+  claim @season_count() == (old self).season_count() + other.season_count()
+  claim is_sum(@blocks, old @blocks, other.blocks)
+
   @bill.add(other.bill)
   @costs.extend(other.costs)
   @weekly_hours.extend(other.weekly_hours)
@@ -62,6 +86,9 @@ pub fn Ledger.merge(edit self, other: Ledger) {
 }
 
 fn Ledger.add_tallies(edit self, tallies: [Tally]) {
+  proved require tallies.size == @blocks.size
+  claim is_sum(@blocks, old @blocks, tallies)
+
   for at, tally in tallies {
     edit sum = @blocks[at]
     sum.picked += tally.picked

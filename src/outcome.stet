@@ -16,6 +16,13 @@ pub data Week {
   paid_hours: Size,
 }
 
+// Each block's bins add up to its crop, once for each season.
+pub spec fn counts_every_bin(orchard: Orchard, blocks: [Tally], season_count: Int) -> Bool {
+  blocks.size == orchard.blocks.size and every at, tally in blocks {
+    tally.picked + tally.spoiled + tally.on_tree == orchard.blocks[at].bins * season_count
+  }
+}
+
 // What one or more seasons cost in all, in cents.
 pub data Bill { lost_fruit: i128 = 0, wages: i128 = 0, hiring: i128 = 0 }
 

@@ -9,7 +9,7 @@ import ./diary {
   is_fair_week,
 }
 import ./orchard { Headcount, Orchard, Pickers, full_bin }
-import ./outcome { Outcome, Week }
+import ./outcome { Outcome, Week, counts_every_bin }
 import ./season { Season, Window, job_ticket, quit_roll, quit_threshold }
 
 // A job is empty until its start week, when a new picker takes it.
@@ -30,10 +30,7 @@ pub fn play(orchard: Orchard, season: Season, crew: [Headcount]) -> Outcome {
   proved require season.is_ranked(orchard)
 
   // Every bin of every block is counted once.
-  claim result.blocks.size == orchard.blocks.size
-  claim every at, tally in result.blocks {
-    tally.picked + tally.spoiled + tally.on_tree == orchard.blocks[at].bins
-  }
+  claim counts_every_bin(orchard, result.blocks, 1)
 
   // Unpicked fruit has spoiled if its window has closed, and is otherwise still on the tree.
   claim every at, tally in result.blocks {

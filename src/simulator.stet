@@ -22,7 +22,11 @@ type Draws { seed: Int, numbers: List<u32> }
 
 fn Draws.batch_count(self) -> Size { @numbers.size.ceil_div(lane_count) }
 
+// How many seasons come before this batch.
+spec fn Draws.before(self, batch: Int) -> Int { min(batch * lane_count, @numbers.size) }
+
 fn Draws.of_batch(self, orchard: Orchard, batch: Size) -> List<Season> {
+  claim result.size == @before(batch + 1) - @before(batch)
   claim every season in result { season.is_ranked(orchard) }
 
   numbers = @numbers[batch * lane_count..].first_items(lane_count)
@@ -36,6 +40,8 @@ pub fn Simulator.new(
   count: SeasonCount,
   likely_crew: List<Headcount>? = none,
 ) -> Simulator {
+  claim result.season_count() == count
+
   numbers = if likely_crew is some(crew) {
     grouping.group(orchard, seed, count, crew)
   } else {
@@ -51,6 +57,8 @@ pub fn Simulator.new(
 
   Simulator { orchard, draws, batches }
 }
+
+pub fn Simulator.season_count(self) -> Size { @draws.numbers.size }
 
 fn lay_out<N: Whole>(orchard: Orchard, draws: Draws) -> List<Batch<N>> {
   parallel.filled_by(draws.batch_count(), at => Batch<N>(orchard, draws.of_batch(orchard, at)))
@@ -96,24 +104,94 @@ const crews_at_once = 8
 // plain run, which is the code that's proved.
 pub fn Simulator.ledgers(self, crews: [List<Headcount>]) -> List<Ledger> {
   require @can_play(crews)
+  claim are_sound(@orchard, result, crews.size, @season_count())
 
-  crews.chunks(crews_at_once).list().flat_map(chunk => {
-    trees = chunk.map(crew => CrewTree(@orchard.weeks(), [crew]))
-    parallel.fold(
-      @draws.batch_count(),
-      ledger_parts,
-      List.filled(chunk.size, Ledger(@orchard)),
-      (edit ledgers, batch) => {
-        seasons = @draws.of_batch(@orchard, batch)
-        for at, edit ledger in ledgers {
-          @replay(batch, seasons, chunk[at], trees[at], edit ledger)
-        }
-      },
-      (edit ledgers, take others) => {
-        for at, edit ledger in ledgers { ledger.merge(others[at]) }
-      },
-    )
+  var ledgers = List<Ledger>()
+  while ledgers.size < crews.size {
+    invariant ledgers.size <= crews.size
+      and are_sound(@orchard, ledgers, ledgers.size, @season_count())
+
+    ledgers.append(@ledgers_together(crews[ledgers.size..].first_items(crews_at_once)))
+  }
+
+  ledgers
+}
+
+// There's a ledger for each crew, with all of the seasons in it.
+pub spec fn are_sound(
+  orchard: Orchard,
+  ledgers: [Ledger],
+  crew_count: Int,
+  season_count: Int,
+) -> Bool {
+  ledgers.size == crew_count and every it in ledgers {
+    it.keeps_the_rules(orchard) and it.costs.size == season_count
+  }
+}
+
+fn Simulator.ledgers_together(self, crews: [List<Headcount>]) -> List<Ledger> {
+  claim are_sound(@orchard, result, crews.size, @season_count())
+
+  trees = crews.map(crew => CrewTree(@orchard.weeks(), [crew]))
+  part_size = @draws.batch_count().ceil_div(ledger_parts)
+  parts = parallel.filled_by(ledger_parts, part => {
+    @replay_batches(part * part_size, (part + 1) * part_size, crews, trees)
   })
+
+  var ledgers = List.filled(crews.size, Ledger(@orchard))
+  for done, part in parts {
+    invariant are_sound(@orchard, ledgers, crews.size, @draws.before(done * part_size))
+
+    for at, edit ledger in ledgers {
+      invariant every i in 0..at {
+        ledgers[i].keeps_the_rules(@orchard)
+          and ledgers[i].costs.size == @draws.before((done + 1) * part_size)
+      }
+
+      invariant every i in at..ledgers.size {
+        ledgers[i].keeps_the_rules(@orchard)
+          and ledgers[i].costs.size == @draws.before(done * part_size)
+      }
+
+      ledger.merge(@orchard, part[at])
+    }
+  }
+
+  ledgers
+}
+
+// The last part's batches may run out before `end`.
+fn Simulator.replay_batches(
+  self,
+  start: Size,
+  end: Size,
+  crews: [List<Headcount>],
+  trees: [CrewTree],
+) -> List<Ledger> {
+  proved require start <= end
+  claim are_sound(@orchard, result, crews.size, @draws.before(end) - @draws.before(start))
+
+  var ledgers = List.filled(crews.size, Ledger(@orchard))
+  for batch in start..min(end, @draws.batch_count()) {
+    invariant are_sound(@orchard, ledgers, crews.size, @draws.before(batch) - @draws.before(start))
+
+    seasons = @draws.of_batch(@orchard, batch)
+    for at, edit ledger in ledgers {
+      invariant every i in 0..at {
+        ledgers[i].keeps_the_rules(@orchard)
+          and ledgers[i].costs.size == @draws.before(batch + 1) - @draws.before(start)
+      }
+
+      invariant every i in at..ledgers.size {
+        ledgers[i].keeps_the_rules(@orchard)
+          and ledgers[i].costs.size == @draws.before(batch) - @draws.before(start)
+      }
+
+      @replay(batch, seasons, crews[at], trees[at], edit ledger)
+    }
+  }
+
+  ledgers
 }
 
 fn Simulator.replay(
@@ -125,17 +203,20 @@ fn Simulator.replay(
   edit ledger: Ledger,
 ) {
   proved require every season in seasons { season.is_ranked(@orchard) }
+  proved require ledger.keeps_the_rules(@orchard)
+  claim ledger.keeps_the_rules(@orchard)
+    and ledger.costs.size == old ledger.costs.size + seasons.size
 
   outcomes = match @batches {
     :narrow(batches) => batches[batch].outcomes(@orchard, seasons, tree)
     :wide(batches) => batches[batch].outcomes(@orchard, seasons, tree)
   }
 
-  for lane, in_lane in outcomes {
-    if in_lane != plain.play(@orchard, seasons[lane], crew) {
-      panic("a lane and the plain run disagree")
-    }
+  for lane, season in seasons {
+    invariant ledger.keeps_the_rules(@orchard) and ledger.costs.size == old ledger.costs.size + lane
 
-    ledger.add(@orchard, in_lane)
+    outcome = plain.play(@orchard, season, crew)
+    if outcomes[lane] != outcome { panic("a lane and the plain run disagree") }
+    ledger.add(@orchard, outcome)
   }
 }

@@ -10,7 +10,7 @@ fn in_order(take sums: Ledger) -> Ledger {
 test "each season is played once, whether or not the last batch is full" {
   orchard = samples.example()
   crew = orchard.plans[0].crew
-  count = each(1, 16, 17, 50)
+  count = each(1, 16, 17, 50, 130)
   var expected = Ledger(orchard)
   for number in 0..count {
     expected.add(orchard, plain.play(orchard, Season.draw(orchard, 7, number), crew))

@@ -31,8 +31,27 @@ pub fn Summary.cost(self) -> Money { @lost_fruit + @wages + @hiring }
 
 pub fn Summary.lost_bins(self) -> Tenths { @blocks.sum(block => block.spoiled + block.on_tree) }
 
+// Each block's picked, spoiled and unpicked bins add up to its crop.
+pub spec fn Summary.keeps_the_rules(self, orchard: Orchard) -> Bool {
+  @blocks.size == orchard.blocks.size and every at, it in @blocks {
+    it.picked.units + it.spoiled.units + it.on_tree.units == 10 * orchard.blocks[at].bins
+  }
+}
+
+// Each figure is less than a tenth of a bin from the seasons' true average.
+spec fn is_average(block: BlockSummary, sum: Tally, season_count: Int) -> Bool {
+  (block.picked.units * season_count - 10 * sum.picked).abs() < season_count
+    and (block.spoiled.units * season_count - 10 * sum.spoiled).abs() < season_count
+    and (block.on_tree.units * season_count - 10 * sum.on_tree).abs() < season_count
+}
+
 pub fn Summary.new(orchard: Orchard, plan: Plan, ledger: Ledger) -> Summary {
   require ledger.season_count() > 0
+  proved require ledger.keeps_the_rules(orchard)
+  claim result.plan == plan and result.keeps_the_rules(orchard)
+  claim every at, block in result.blocks {
+    is_average(block, ledger.blocks[at], ledger.season_count())
+  }
 
   count = ledger.season_count()
   var costs = copy ledger.costs
@@ -46,7 +65,7 @@ pub fn Summary.new(orchard: Orchard, plan: Plan, ledger: Ledger) -> Summary {
     bad_year_cost: Money.units(past_worst_tenth(costs) else panic("there's a season")),
     reliable_hours: reliable(ledger.weekly_hours).map(tenths => Tenths.units(tenths)),
     blocks: List.filled_by(orchard.blocks.size, at => {
-      summarize_block(orchard.blocks[at].bins, ledger.blocks[at])
+      summarize_block(orchard.blocks[at].bins, ledger.blocks[at], count)
     }),
     weeks: ledger.weeks.map(week => summarize_week(week, count)),
   }
@@ -68,13 +87,32 @@ fn mean(total: Size, count: Size) -> Tenths {
   Tenths.units(10 * total).div(count, :half_up)
 }
 
-fn summarize_block(bins: Bins, sum: Tally) -> BlockSummary {
+fn summarize_block(bins: Bins, sum: Tally, season_count: Size) -> BlockSummary {
+  // The split below would stretch any other total to the crop, and hide a bin that was miscounted.
+  proved require sum.picked + sum.spoiled + sum.on_tree == bins * season_count
+  claim is_average(result, sum, season_count)
+
   // Rounding neither loses a bin nor makes one up.
   claim result.picked.units + result.spoiled.units + result.on_tree.units == 10 * bins
 
   totals = [Int(sum.picked), Int(sum.spoiled), Int(sum.on_tree)]
   shares = Tenths.units(10 * bins).split_by_weights(totals) else panic("every bin is somewhere")
+  prove totals.sum() == bins * season_count and shares.size == 3
+  prove shares == [shares[0], shares[1], shares[2]]
+  prove every at in 0..3 {
+    (shares[at].units * season_count - 10 * totals[at]).abs() < season_count
+  } by {
+    prove (shares[at].units * bins * season_count - 10 * bins * totals[at]).abs()
+      < bins * season_count
+    cancel(shares[at].units * season_count - 10 * totals[at], season_count, bins)
+  }
+
   BlockSummary { picked: shares[0], spoiled: shares[1], on_tree: shares[2] }
+}
+
+proof fn cancel(error: Int, limit: Int, factor: Int) {
+  require factor > 0, (error * factor).abs() < limit * factor
+  claim error.abs() < limit
 }
 
 fn summarize_week(week: WeekLedger, season_count: Size) -> WeekSummary {
