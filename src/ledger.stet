@@ -1,7 +1,7 @@
 // Adds up a plan's seasons as they're played, and keeps just what its summary needs.
 import ./crop { Tally }
 import ./orchard { Orchard, Tenths }
-import ./outcome { Bill, Outcome, counts_every_bin }
+import ./outcome { Bill, Outcome, counts_every_bin, guaranteed_wage, paid_hours_cover }
 
 pub data Ledger {
   bill: Bill = Bill {},
@@ -20,9 +20,24 @@ pub data WeekLedger {
   paid_hours: List<u8> = [],
 }
 
-// No bin has been dropped or doubled.
+// No bin has been dropped or doubled, and neither the wages nor any hours are under the guarantee.
 pub spec fn Ledger.keeps_the_rules(self, orchard: Orchard) -> Bool {
+  guarantee = orchard.terms.guaranteed_hours
   counts_every_bin(orchard, @blocks, @costs.size)
+    and @weeks.size == orchard.weather.rain_percent_by_week.size
+    and @bill.lost_fruit >= 0
+    and @bill.hiring >= 0
+    and @bill.wages >= @weeks.sum(week => week.pickers) * guaranteed_wage(orchard)
+    and (every tenths in @weekly_hours { tenths >= 10 * guarantee })
+    and every week in @weeks {
+      every hours in week.paid_hours { hours >= guarantee }
+    }
+}
+
+spec fn is_bill_of_both(bill: Bill, one: Bill, other: Bill) -> Bool {
+  bill.lost_fruit == one.lost_fruit + other.lost_fruit
+    and bill.wages == one.wages + other.wages
+    and bill.hiring == one.hiring + other.hiring
 }
 
 spec fn is_sum(sums: [Tally], these: [Tally], those: [Tally]) -> Bool {
@@ -46,15 +61,28 @@ pub fn Ledger.season_count(self) -> Size { @costs.size }
 
 pub fn Ledger.add(edit self, orchard: Orchard, outcome: Outcome) {
   proved require @keeps_the_rules(orchard) and counts_every_bin(orchard, outcome.blocks, 1)
+  proved require outcome.weeks.size == @weeks.size and outcome.pays_fairly(orchard)
   claim @keeps_the_rules(orchard) and @season_count() == (old self).season_count() + 1
   claim is_sum(@blocks, old @blocks, outcome.blocks)
+  claim is_bill_of_both(@bill, old @bill, outcome.bill(orchard))
 
   bill = outcome.bill(orchard)
   @bill.add(bill)
   @costs.push(Int(bill.total()))
-  if weekly_paid_hours(outcome) is some(hours) { @weekly_hours.push(u32(hours.units)) }
+  if weekly_paid_hours(outcome) is some(hours) {
+    proof paid_hours_cover(outcome.weeks, orchard.terms.guaranteed_hours)
+    prove hours.units >= 10 * orchard.terms.guaranteed_hours
+    @weekly_hours.push(u32(hours.units))
+  }
+
   @add_tallies(outcome.blocks)
   for at, week in outcome.weeks {
+    invariant @weeks.sum(it => it.pickers)
+      == (old @weeks).sum(it => it.pickers) + outcome.weeks[..at].sum(it => it.pickers)
+    invariant every it in @weeks {
+      every hours in it.paid_hours { hours >= orchard.terms.guaranteed_hours }
+    }
+
     edit sum = @weeks[at]
     sum.pickers += week.pickers
     sum.hires += week.hires
@@ -70,12 +98,19 @@ pub fn Ledger.merge(edit self, orchard: Orchard, other: Ledger) {
   claim @keeps_the_rules(orchard)
   claim @season_count() == (old self).season_count() + other.season_count()
   claim is_sum(@blocks, old @blocks, other.blocks)
+  claim is_bill_of_both(@bill, old @bill, other.bill)
 
   @bill.add(other.bill)
   @costs.extend(other.costs)
   @weekly_hours.extend(other.weekly_hours)
   @add_tallies(other.blocks)
   for at, week in other.weeks {
+    invariant @weeks.sum(it => it.pickers)
+      == (old @weeks).sum(it => it.pickers) + other.weeks[..at].sum(it => it.pickers)
+    invariant every it in @weeks {
+      every hours in it.paid_hours { hours >= orchard.terms.guaranteed_hours }
+    }
+
     edit sum = @weeks[at]
     sum.pickers += week.pickers
     sum.hires += week.hires
@@ -99,6 +134,12 @@ fn Ledger.add_tallies(edit self, tallies: [Tally]) {
 
 // It's rounded down, so that it never promises more than was paid.
 pub fn weekly_paid_hours(outcome: Outcome) -> Tenths? {
+  spec paid = outcome.weeks.sum(week => week.pickers * week.paid_hours)
+  spec pickers = outcome.weeks.sum(week => week.pickers)
+  claim if result is some(hours) {
+    hours.units * pickers <= 10 * paid < (hours.units + 1) * pickers
+  }
+
   paid_hours = outcome.weeks.sum(week => week.pickers * week.paid_hours)
   Tenths.from_ratio(paid_hours, outcome.weeks.sum(week => week.pickers), :down)
 }

@@ -23,6 +23,18 @@ pub spec fn counts_every_bin(orchard: Orchard, blocks: [Tally], season_count: In
   }
 }
 
+// Every week pays its guarantee, and no work goes unpaid.
+pub spec fn Outcome.pays_fairly(self, orchard: Orchard) -> Bool {
+  every week in @weeks {
+    week.paid_hours == max(week.worked_hours, orchard.terms.guaranteed_hours)
+  }
+}
+
+// What it costs to pay the guarantee to one picker for one week, in cents.
+pub spec fn guaranteed_wage(orchard: Orchard) -> Int {
+  orchard.terms.guaranteed_hours * orchard.terms.hourly_wage.units
+}
+
 // What one or more seasons cost in all, in cents.
 pub data Bill { lost_fruit: i128 = 0, wages: i128 = 0, hiring: i128 = 0 }
 
@@ -36,6 +48,22 @@ pub fn Bill.add(edit self, other: Bill) {
 
 // Fruit that's still on the tree is lost too, since the crew has gone home.
 pub fn Outcome.bill(self, orchard: Orchard) -> Bill {
+  proved require @pays_fairly(orchard) and counts_every_bin(orchard, @blocks, 1)
+  claim result.wages
+    == @weeks.sum(week => week.pickers * week.paid_hours) * orchard.terms.hourly_wage.units
+  claim result.lost_fruit >= 0 and result.hiring >= 0
+
+  // The wages cover each picker's guarantee, and each hour that they worked.
+  claim result.wages >= @weeks.sum(week => week.pickers) * guaranteed_wage(orchard)
+  claim result.wages
+    >= @weeks.sum(week => week.pickers * week.worked_hours) * orchard.terms.hourly_wage.units
+
+  // Every bin that isn't picked is charged for, once.
+  claim result.lost_fruit == range_list(0, @blocks.size).sum(at => {
+    (orchard.blocks[at].bins - @blocks[at].picked) * orchard.blocks[at].bin_value.units
+  })
+
+  proof paid_hours_cover(@weeks, orchard.terms.guaranteed_hours)
   var lost_fruit = 0
   for at, tally in @blocks {
     lost_fruit += (tally.spoiled + tally.on_tree) * orchard.blocks[at].bin_value.units
@@ -46,4 +74,14 @@ pub fn Outcome.bill(self, orchard: Orchard) -> Bill {
     wages: @weeks.sum(week => week.pickers * week.paid_hours) * orchard.terms.hourly_wage.units,
     hiring: @weeks.sum(week => week.hires) * orchard.terms.cost_per_hire.units,
   }
+}
+
+pub proof fn paid_hours_cover(weeks: [Week], guaranteed_hours: Int) {
+  require every week in weeks { week.paid_hours == max(week.worked_hours, guaranteed_hours) }
+  claim weeks.sum(week => week.pickers * week.paid_hours)
+    >= weeks.sum(week => week.pickers) * guaranteed_hours
+  claim weeks.sum(week => week.pickers * week.paid_hours)
+    >= weeks.sum(week => week.pickers * week.worked_hours)
+
+  if weeks.size > 0 { paid_hours_cover(weeks[..weeks.size - 1], guaranteed_hours) }
 }

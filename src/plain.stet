@@ -46,10 +46,7 @@ pub fn play(orchard: Orchard, season: Season, crew: [Headcount]) -> Outcome {
   }
 
   // Every week pays its guarantee, and no work goes unpaid.
-  claim result.weeks.size == crew.size
-  claim every week in result.weeks {
-    week.paid_hours >= orchard.terms.guaranteed_hours and week.paid_hours >= week.worked_hours
-  }
+  claim result.weeks.size == crew.size and result.pays_fairly(orchard)
 
   // The hours worked are enough for the bins, and none of them is on a wet day or a day off.
   claim every number, week in result.weeks { has_true_hours(orchard, season, number, week) }

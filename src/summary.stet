@@ -1,8 +1,11 @@
 // Boils a plan's many seasons down to averages, and to what holds in nine seasons out of ten.
+part proofs/summary
+
 import sorted/numbers
 import ./crop { Tally }
 import ./ledger { Ledger, WeekLedger }
 import ./orchard { Bins, Money, Orchard, Plan, Tenths }
+import ./outcome { guaranteed_wage }
 
 // The figures are averages, unless their names say otherwise.
 pub data Summary {
@@ -32,10 +35,27 @@ pub fn Summary.cost(self) -> Money { @lost_fruit + @wages + @hiring }
 pub fn Summary.lost_bins(self) -> Tenths { @blocks.sum(block => block.spoiled + block.on_tree) }
 
 // Each block's picked, spoiled and unpicked bins add up to its crop.
-pub spec fn Summary.keeps_the_rules(self, orchard: Orchard) -> Bool {
+pub spec fn Summary.counts_every_bin(self, orchard: Orchard) -> Bool {
   @blocks.size == orchard.blocks.size and every at, it in @blocks {
     it.picked.units + it.spoiled.units + it.on_tree.units == 10 * orchard.blocks[at].bins
   }
+}
+
+// No hours to count on are under the guarantee, and the wages cover it for the jobs that are shown
+// as filled. Rounding can take a cent off the wages, and add a twentieth of a picker to each week.
+pub spec fn Summary.pays_the_guarantee(self, orchard: Orchard) -> Bool {
+  guarantee = orchard.terms.guaranteed_hours
+  twentieths = @weeks.sum(week => 2 * week.pickers.units - 1)
+  20 * (@wages.units + 1) >= twentieths * guaranteed_wage(orchard)
+    and (if @reliable_hours is some(hours) { hours.units >= 10 * guarantee })
+    and every week in @weeks {
+      if week.reliable_hours is some(hours) { hours >= guarantee }
+    }
+}
+
+// The amount is the seasons' true average, to the nearest cent.
+spec fn is_mean(amount: Money, cents: Int, season_count: Int) -> Bool {
+  2 * (amount.units * season_count - cents).abs() <= season_count
 }
 
 // Each figure is less than a tenth of a bin from the seasons' true average.
@@ -48,7 +68,11 @@ spec fn is_average(block: BlockSummary, sum: Tally, season_count: Int) -> Bool {
 pub fn Summary.new(orchard: Orchard, plan: Plan, ledger: Ledger) -> Summary {
   require ledger.season_count() > 0
   proved require ledger.keeps_the_rules(orchard)
-  claim result.plan == plan and result.keeps_the_rules(orchard)
+  claim result.plan == plan and result.counts_every_bin(orchard)
+  claim result.pays_the_guarantee(orchard)
+  claim is_mean(result.lost_fruit, ledger.bill.lost_fruit, ledger.season_count())
+  claim is_mean(result.hiring, ledger.bill.hiring, ledger.season_count())
+  claim is_mean(result.wages, ledger.bill.wages, ledger.season_count())
   claim every at, block in result.blocks {
     is_average(block, ledger.blocks[at], ledger.season_count())
   }
@@ -57,21 +81,36 @@ pub fn Summary.new(orchard: Orchard, plan: Plan, ledger: Ledger) -> Summary {
   var costs = copy ledger.costs
   numbers.sort_ints(edit costs)
   costs.reverse()
+  weeks = ledger.weeks.map(week => summarize_week(week, count))
+  wages = mean_money(ledger.bill.wages, count)
+  proof rounded_pickers(weeks, ledger.weeks, count)
+  proof wages_cover(
+    wages.units,
+    ledger.bill.wages,
+    count,
+    weeks.sum(week => 2 * week.pickers.units - 1),
+    ledger.weeks.sum(week => week.pickers),
+    guaranteed_wage(orchard),
+  )
   Summary {
     plan,
     lost_fruit: mean_money(ledger.bill.lost_fruit, count),
-    wages: mean_money(ledger.bill.wages, count),
+    wages,
     hiring: mean_money(ledger.bill.hiring, count),
     bad_year_cost: Money.units(past_worst_tenth(costs) else panic("there's a season")),
     reliable_hours: reliable(ledger.weekly_hours).map(tenths => Tenths.units(tenths)),
     blocks: List.filled_by(orchard.blocks.size, at => {
       summarize_block(orchard.blocks[at].bins, ledger.blocks[at], count)
     }),
-    weeks: ledger.weeks.map(week => summarize_week(week, count)),
+    weeks,
   }
 }
 
 fn reliable(take hours: List<u32>) -> Int? {
+  claim if result is some(found) {
+    any it in old hours { it == found }
+  }
+
   numbers.sort_u32s(edit hours)
   past_worst_tenth(hours).map(it => Int(it))
 }
@@ -79,7 +118,11 @@ fn reliable(take hours: List<u32>) -> Int? {
 // Given values with the worst first, returns the best one that nine in ten of them match or beat.
 fn past_worst_tenth<T: Copy>(values: [T]) -> T? { values.get(values.size / 10) }
 
-fn mean_money(cents: i128, count: Size) -> Money { Money.units(Int((cents + count / 2) / count)) }
+fn mean_money(cents: i128, count: Size) -> Money {
+  claim if cents >= 0 { is_mean(result, cents, count) }
+
+  Money.units(Int((cents + count / 2) / count))
+}
 
 fn mean(total: Size, count: Size) -> Tenths {
   require count > 0
@@ -110,12 +153,12 @@ fn summarize_block(bins: Bins, sum: Tally, season_count: Size) -> BlockSummary {
   BlockSummary { picked: shares[0], spoiled: shares[1], on_tree: shares[2] }
 }
 
-proof fn cancel(error: Int, limit: Int, factor: Int) {
-  require factor > 0, (error * factor).abs() < limit * factor
-  claim error.abs() < limit
-}
-
 fn summarize_week(week: WeekLedger, season_count: Size) -> WeekSummary {
+  claim (2 * result.pickers.units - 1) * season_count <= 20 * week.pickers
+  claim if result.reliable_hours is some(hours) {
+    any it in week.paid_hours { it == hours }
+  }
+
   staffed = week.paid_hours.size
   WeekSummary {
     pickers: mean(week.pickers, season_count),
