@@ -9,15 +9,36 @@ pub type Advice {
 }
 
 pub fn advise(simulator: Simulator, plans: [Plan]) -> Advice {
+  spec beds = simulator.orchard.beds
+
+  // Each plan is reported, with every bin counted once and the guarantee paid.
+  claim result.summaries.size == plans.size
+  claim every at, it in result.summaries {
+    it.plan == plans[at]
+      and it.counts_every_bin(simulator.orchard)
+      and it.pays_the_guarantee(simulator.orchard)
+  }
+
   // Everyone in the recommended plan has a bed, in every week.
   claim if result.recommended is some(at) {
     every headcount in result.summaries[at].plan.crew { headcount <= simulator.orchard.beds }
+  }
+
+  // A plan is recommended if any fits, and none that fits is cheaper.
+  claim every it in result.summaries {
+    if it.plan.crew.all(headcount => headcount <= beds) {
+      result.recommended is some(at) and total_cents(result.summaries[at]) <= total_cents(it)
+    }
   }
 
   ledgers = simulator.ledgers(plans.map(plan => plan.crew))
   summaries = List.filled_by(plans.size, at => Summary(simulator.orchard, plans[at], ledgers[at]))
   recommended = choose(summaries.map(it => Merits(it)), simulator.orchard.beds)
   Advice { summaries, recommended }
+}
+
+spec fn total_cents(summary: Summary) -> Int {
+  summary.lost_fruit.units + summary.wages.units + summary.hiring.units
 }
 
 // What the choice goes by: the cost in cents, and the hours to count on in tenths.

@@ -17,12 +17,28 @@ type Search { simulator: read Simulator, bills: Map<List<u16>, Bill> }
 // Thousands of crews are remembered, so they're kept small.
 fn packed(crew: Crew) -> List<u16> { crew.map(size => u16(size)) }
 
-// A plan for each stance. They all fit the beds, and none repeats another or one of the grower's.
+spec fn fits(crew: [Headcount], beds: Int) -> Bool {
+  every headcount in crew { headcount <= beds }
+}
+
+// A plan for each stance. None repeats another or one of the grower's.
 pub fn propose(simulator: Simulator) -> List<Plan> {
+  // They all fit the beds, and there's always a plan to recommend.
+  claim every plan in result { fits(plan.crew, simulator.orchard.beds) }
+  claim result.size > 0
+    or any plan in simulator.orchard.plans { fits(plan.crew, simulator.orchard.beds) }
+
   given = simulator.orchard.plans
   var search = Search { simulator, bills: Map() }, plans = List<Plan>()
   var starts = search.starting_crews()
-  for stance in Stance.all {
+  for done, stance in Stance.all {
+    invariant search.simulator.orchard.beds == simulator.orchard.beds
+    invariant every crew in starts { fits(crew, simulator.orchard.beds) }
+    invariant every plan in plans { fits(plan.crew, simulator.orchard.beds) }
+    invariant done == 0
+      or plans.size > 0
+      or given.any(plan => fits(plan.crew, simulator.orchard.beds))
+
     crew = search.climb(stance, starts)
     starts.push(crew)
     if given.all(plan => plan.crew != crew) and plans.all(plan => plan.crew != crew) {
@@ -50,6 +66,8 @@ pub fn prepare(orchard: Orchard, seed: Int, count: SeasonCount) -> Simulator {
 
 // The grower's plans cut down to the beds, and level crews from a full house down to nobody.
 fn Search.starting_crews(self) -> List<Crew> {
+  claim every crew in result { fits(crew, @simulator.orchard.beds) }
+
   orchard = @simulator.orchard
   var crews = orchard.plans.map(plan => plan.crew.map(size => Headcount(min(size, orchard.beds))))
   var level: Headcount = orchard.beds
@@ -90,6 +108,9 @@ fn Search.keep_if_better(self, stance: Stance, crew: Crew, edit best: Best) -> B
 
 // Improves on the best of `starts` in ever smaller steps, until no change of one picker helps.
 fn Search.climb(edit self, stance: Stance, starts: [Crew], most_sweeps: Size? = none) -> Crew {
+  proved require every crew in starts { fits(crew, @simulator.orchard.beds) }
+  claim fits(result, @simulator.orchard.beds)
+
   for chunk in starts.chunks(max_lookahead) {
     @add_bills(chunk.filter(crew => not @is_billed(crew)))
   }
@@ -118,6 +139,9 @@ fn Search.try_moves(
   step: Int,
   edit best: Best,
 ) -> List<Move> {
+  proved require fits(best.crew, @simulator.orchard.beds)
+  claim fits(best.crew, @simulator.orchard.beds)
+
   var helpful = List<Move>()
   for at, move in moves {
     crew = move.apply(best.crew, step, @simulator.orchard.beds)
