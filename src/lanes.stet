@@ -227,11 +227,20 @@ inline fn WeekRows.pick_for_day(edit self, rates: Rates<N>, day: Day<N>, edit pa
   }
 }
 
+// One crew's season in one lane, whose bill is given apart so that it can be checked.
+pub data Sample { crew: Size, batch: Size, lane: Size }
+
 // For each of the tree's crews, what all of the batches' seasons cost together.
-pub simd fn bills<N: Whole>(orchard: Orchard, batches: [Batch<N>], tree: CrewTree) -> List<Bill> {
+pub simd fn bills<N: Whole>(
+  orchard: Orchard,
+  batches: [Batch<N>],
+  tree: CrewTree,
+  sample: Sample?,
+) -> (List<Bill>, Bill?) {
   rates = Rates<N>(orchard)
   var harvest = Harvest<N>(orchard, tree), sums = List.filled(tree.branches.size, Bill {})
-  for batch in batches {
+  var sampled: Bill? = none
+  for at, batch in batches {
     harvest.census.count(tree, batch.turnover)
     harvest.totals[0].lost_value = batch.calendar.missed_value
     for branch in tree.branches {
@@ -246,23 +255,28 @@ pub simd fn bills<N: Whole>(orchard: Orchard, batches: [Batch<N>], tree: CrewTre
         )
       }
 
-      sums[branch.crew].add(harvest.totals[tree.weeks].bill(orchard, batch.size))
+      totals = harvest.totals[tree.weeks]
+      sums[branch.crew].add(totals.bill(orchard, 0, batch.size))
+      if sample is some(it) and it.batch == at and it.crew == branch.crew {
+        sampled = totals.bill(orchard, it.lane, it.lane + 1)
+      }
     }
   }
 
-  sums
+  (sums, sampled)
 }
 
-inline fn Totals.bill(self, orchard: Orchard, season_count: Size) -> Bill {
+// What the lanes from `start` to just before `end` cost together.
+inline fn Totals.bill(self, orchard: Orchard, start: Size, end: Size) -> Bill {
   var lost_fruit: u64 = 0, paid_hours: u32 = 0, hires: u32 = 0
   for k in 0..lane_count {
-    lost_fruit +%= if k < season_count { @lost_value[k] } else { 0 }
+    lost_fruit +%= if start <= k < end { @lost_value[k] } else { 0 }
   }
 
   for k in 0..lane_count {
     (hours, hired) = (@paid_hours[k].to_count(), @hires[k].to_count())
-    paid_hours +%= if k < season_count { hours } else { 0 }
-    hires +%= if k < season_count { hired } else { 0 }
+    paid_hours +%= if start <= k < end { hours } else { 0 }
+    hires +%= if start <= k < end { hired } else { 0 }
   }
 
   Bill {

@@ -18,7 +18,9 @@ fn expect_plain_results(given: Orchard, crews: [List<Headcount>], seed: Int, sea
 fn expect_results<N: Whole>(orchard: Orchard, seasons: [Season], by_plan: [List<Outcome>]) {
   batches = [Batch<N>(orchard, seasons)]
   crews = orchard.plans.map(plan => plan.crew)
-  sums = bills(orchard, batches, CrewTree(orchard.weeks(), crews))
+  sample = Sample { crew: crews.size - 1, batch: 0, lane: seasons.size / 2 }
+  (sums, sampled) = bills(orchard, batches, CrewTree(orchard.weeks(), crews), sample)
+  expect sampled == by_plan[sample.crew][sample.lane].bill(orchard)
   for at, expected in by_plan {
     expect batches[0].outcomes(orchard, seasons, CrewTree(orchard.weeks(), crews[at..at + 1]))
       == expected
