@@ -1,5 +1,6 @@
 // Compares the plans, and chooses one.
-import ./orchard { Plan }
+import ./orchard { Headcount, Plan }
+import ./outcome { Bill }
 import ./simulator { Simulator }
 import ./summary { Summary }
 
@@ -8,7 +9,12 @@ pub type Advice {
   pub readonly recommended: Size?,  // none if no plan fits the beds
 }
 
-pub fn advise(simulator: Simulator, plans: [Plan]) -> Advice {
+// `search_bills` has what the search went by. Any that's for one of these plans is checked.
+pub fn advise(
+  simulator: Simulator,
+  plans: [Plan],
+  search_bills: Map<List<Headcount>, Bill> = Map(),
+) -> Advice {
   spec beds = simulator.orchard.beds
 
   // Each plan is reported, with every bin counted once and the guarantee paid.
@@ -32,6 +38,12 @@ pub fn advise(simulator: Simulator, plans: [Plan]) -> Advice {
   }
 
   ledgers = simulator.ledgers(plans.map(plan => plan.crew))
+  for at, plan in plans {
+    if search_bills.get(plan.crew) is some(bill) and bill != ledgers[at].bill {
+      panic("the search and the plain run disagree on a plan's bill")
+    }
+  }
+
   summaries = List.filled_by(plans.size, at => Summary(simulator.orchard, plans[at], ledgers[at]))
   recommended = choose(summaries.map(it => Merits(it)), simulator.orchard.beds)
   Advice { summaries, recommended }

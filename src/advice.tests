@@ -1,4 +1,4 @@
-import ./samples { block, steady }
+import ./samples { block, steady, stops }
 
 test "a cheaper plan is passed over if it needs one bed too many in any week" {
   crowded = Plan { name: "crowded", crew: [10, 11] }
@@ -18,4 +18,14 @@ test "a cheaper plan is passed over if it needs one bed too many in any week" {
 test "a tie in cost goes to more hours, and then to the first plan" {
   plans = [200, 300, 300].map(hours => Merits { beds_needed: 1, cost: 5, hours })
   expect choose(plans, 1) == 1
+}
+
+test "there's no advice if the search went by a bill that's a cent out" {
+  simulator = Simulator(steady(1, [block(50, 0, 6)]), 1, 2)
+  plan = Plan { name: "one", crew: [1] }
+  error = each(0, 1)
+  bill = Bill { lost_fruit: 2 * 10 * 10_000, wages: 2 * 40 * 1000 + error }
+  expect stops(() => {
+    _ = advise(simulator, [plan], Map.of_pairs([(plan.crew, bill)]))
+  }) == (error == 1)
 }

@@ -23,7 +23,8 @@ fn main() -> u8 {
   }
 
   simulator = search.prepare(orchard, options.seed, options.seasons)
-  advice = advise(simulator, orchard.plans + search.propose(simulator))
+  proposal = search.propose(simulator)
+  advice = advise(simulator, orchard.plans + proposal.plans, proposal.bills)
   io.write_stdout(report.render(orchard, advice, options.seasons)) catch e {
     return io.report(3, "crew: the output is incomplete: {e}")
   }

@@ -1,5 +1,6 @@
-// Orchards for the other modules' tests.
+// Orchards and helpers for the other modules' tests.
 import sim
+import tasks
 import time
 import ./orchard {
   Bins, BinsPerHour, Block, Headcount, Orchard, Percent, Pickers, Price, Terms, Weather,
@@ -81,4 +82,11 @@ pub fn any_orchard(most_weeks: Size = 4, most_blocks: Size = 5) -> Orchard {
 
 pub fn any_crew(orchard: Orchard) -> List<Headcount> {
   List.filled_by(orchard.weeks(), _ => Headcount(Sim.below(10)))
+}
+
+// Whether `work` ends in a panic.
+pub fn stops(work: fn()) -> Bool {
+  sim.allow_panics(1)
+  tasks.isolated(work) catch tasks.StopReport(_) { return true }
+  false
 }

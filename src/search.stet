@@ -10,7 +10,7 @@ table Stance | fruit_percent: Int {
   cautious   | 200
 }
 
-type Crew = List<Headcount>
+pub type Crew = List<Headcount>
 
 type Search { simulator: read Simulator, bills: Map<List<u16>, Bill> }
 
@@ -21,11 +21,15 @@ spec fn fits(crew: [Headcount], beds: Int) -> Bool {
   every headcount in crew { headcount <= beds }
 }
 
-// A plan for each stance. None repeats another or one of the grower's.
-pub fn propose(simulator: Simulator) -> List<Plan> {
+pub data Proposal {
+  plans: List<Plan>,       // one for each stance, unless it repeats another or one of the grower's
+  bills: Map<Crew, Bill>,  // what the search took its starting crews and its best ones to cost
+}
+
+pub fn propose(simulator: Simulator) -> Proposal {
   // They all fit the beds, and there's always a plan to recommend.
-  claim every plan in result { fits(plan.crew, simulator.orchard.beds) }
-  claim result.size > 0
+  claim every plan in result.plans { fits(plan.crew, simulator.orchard.beds) }
+  claim result.plans.size > 0
     or any plan in simulator.orchard.plans { fits(plan.crew, simulator.orchard.beds) }
 
   given = simulator.orchard.plans
@@ -46,7 +50,7 @@ pub fn propose(simulator: Simulator) -> List<Plan> {
     }
   }
 
-  plans
+  Proposal { plans, bills: Map.of(starts, crew => (crew, search.bills[packed(crew)])) }
 }
 
 const trial_seasons = 64

@@ -6,13 +6,13 @@ fn Simulator.bill(self, crew: Crew) -> Bill { @bills([crew])[0] }
 test "it hires just enough, in just the weeks that have fruit" {
   // A picker fills 40 bins a week.
   orchard = steady(4, [block(120, 7, 13), block(280, 21, 27)])
-  expect propose(Simulator(orchard, 1, 1)) == [Plan { name: "balanced", crew: [0, 3, 0, 7] }]
+  expect propose(Simulator(orchard, 1, 1)).plans == [Plan { name: "balanced", crew: [0, 3, 0, 7] }]
 }
 
 test "it stops at the beds, and hires nobody for fruit that costs more to pick than it's worth" {
   // A bin costs 10 to pick.
   orchard = steady(3, [block(9000, 0, 6), block(40, 7, 13, 15), block(40, 14, 20, 6)])
-  expect propose(Simulator(orchard, 1, 1)) == [
+  expect propose(Simulator(orchard, 1, 1)).plans == [
     Plan { name: "balanced", crew: [10, 1, 0] },
     Plan { name: "lean", crew: [10, 0, 0] },
     Plan { name: "cautious", crew: [10, 1, 1] },
@@ -22,7 +22,7 @@ test "it stops at the beds, and hires nobody for fruit that costs more to pick t
 test "of crews that cost the same, it proposes the smallest" {
   var orchard = steady(1, [block(120, 0, 6)])
   orchard.plans.push(Plan { name: "five for 24 hours", crew: [5] })
-  expect propose(Simulator(orchard, 1, 1)) == [Plan { name: "balanced", crew: [3] }]
+  expect propose(Simulator(orchard, 1, 1)).plans == [Plan { name: "balanced", crew: [3] }]
 }
 
 test "on a small orchard with luck in it, no plan at all is cheaper" {
@@ -32,7 +32,7 @@ test "on a small orchard with luck in it, no plan at all is cheaper" {
   orchard.weather.rain_percent_by_week.truncate(3)
   for edit it in orchard.blocks { it.bins /= 16 }
   simulator = Simulator(orchard, 1, 16)
-  found = simulator.bill(propose(simulator)[0].crew).total()
+  found = simulator.bill(propose(simulator).plans[0].crew).total()
   for code in 0..7 * 7 * 7 {
     crew: Crew = [code / 49, code / 7 % 7, code % 7]
     expect simulator.bill(crew).total() >= found
@@ -44,7 +44,7 @@ test "there's always a plan that fits, and the search's never lose to the grower
   given = Plan { name: "given", crew: any_crew(orchard) }
   orchard.plans.push(given)
   simulator = Simulator(orchard, seed, 2)
-  plans = propose(simulator)
+  plans = propose(simulator).plans
   expect plans.all(plan => plan.beds_needed() <= orchard.beds)
   if given.beds_needed() > orchard.beds {
     expect plans.size > 0
@@ -59,12 +59,23 @@ test "looking ahead doesn't change the plans for the example" {
   orchard.plans.clear()
   orchard.weather.rain_percent_by_week.truncate(6)
   simulator = Simulator(orchard, 1, 16)
-  expect propose(simulator) == plain_search.propose(simulator)
+  expect propose(simulator).plans == plain_search.propose(simulator)
 }
 
 test "looking ahead doesn't change the plans for any orchard" (seed: Int) {
   var orchard = any_orchard()
   orchard.plans.push(Plan { name: "given", crew: any_crew(orchard) })
   simulator = Simulator(orchard, seed, 2)
-  expect propose(simulator) == plain_search.propose(simulator)
+  expect propose(simulator).plans == plain_search.propose(simulator)
+}
+
+test "it gives the bills of its plans, and of the grower's that fit the beds" (seed: Int) {
+  var orchard = any_orchard()
+  orchard.plans.push(Plan { name: "given", crew: any_crew(orchard) })
+  simulator = Simulator(orchard, seed, 2)
+  proposal = propose(simulator)
+  for plan in orchard.plans + proposal.plans {
+    if plan.beds_needed() > orchard.beds { continue }
+    expect proposal.bills.get(plan.crew) == simulator.ledgers([plan.crew])[0].bill
+  }
 }

@@ -1,6 +1,4 @@
-import sim
-import tasks
-import ./samples
+import ./samples { stops }
 
 fn in_order(take sums: Ledger) -> Ledger {
   sums.costs.sort()
@@ -36,12 +34,6 @@ fn with_wrong_lanes(count: SeasonCount) -> Simulator {
   var rained_off = copy orchard
   rained_off.weather.rain_percent_by_week.fill(100)
   Simulator { ..Simulator(rained_off, 7, count), orchard }
-}
-
-fn stops(work: fn()) -> Bool {
-  sim.allow_panics(1)
-  tasks.isolated(work) catch tasks.StopReport(_) { return true }
-  false
 }
 
 test "a lane that differs from the plain run stops the report" {
