@@ -38,9 +38,32 @@ type RosterKey { older: u32, start: u16, end: u16, week: u8, opened: u8 }
 pub fn CrewTree.new(weeks: Size, crews: [List<Headcount>]) -> CrewTree {
   require crews.all(crew => crew.size == weeks)
 
+  // Each crew has one branch.
+  claim result.weeks == weeks and result.branches.size == crews.size
+  claim every at in 0..crews.size {
+    any branch in result.branches { branch.crew == at }
+  }
+
+  // A branch plays every week that it doesn't have in common with the one before it.
+  claim every position in 0..result.branches.size {
+    follows_on(weeks, crews, result.branches, position)
+  }
+
   var numbers = Map<RosterKey, u32>(), branches = List<Branch>()
-  order = List.filled_by(crews.size, at => at).sorted_by(at => crews[at][..])
+  positions = List.filled_by(crews.size, at => at)
+  spec unsorted = positions
+  order = positions.sorted_by(at => crews[at][..])
+  proof permutation_has_same_items(order, unsorted)
+  prove every at in 0..crews.size {
+    unsorted[at] == at and any it in order { it == at }
+  }
+
   for position, at in order {
+    invariant branches.size == position
+    invariant every done in 0..position {
+      branches[done].crew == order[done] and follows_on(weeks, crews, branches, done)
+    }
+
     crew = crews[at]
     first_week = if position == 0 { 0 } else { common_weeks(crews[order[position - 1]], crew) }
     rosters = List.filled_by(weeks - first_week, later => {
@@ -72,7 +95,24 @@ pub fn CrewTree.new(weeks: Size, crews: [List<Headcount>]) -> CrewTree {
   tree
 }
 
+spec fn follows_on(
+  weeks: Int,
+  crews: [List<Headcount>],
+  branches: [Branch],
+  position: Int,
+) -> Bool {
+  branch = branches.get(position) else return false
+  if branch.first_week + branch.rosters.size != weeks { return false }
+  if position == 0 { return branch.first_week == 0 }
+
+  crew = crews.get(branch.crew) else return false
+  before = crews.get(branches[position - 1].crew) else return false
+  every week in 0..branch.first_week { crew.get(week) == before.get(week) }
+}
+
 fn common_weeks(one: [Headcount], other: [Headcount]) -> Size {
+  claim result <= one.size and every week in 0..result { one.get(week) == other.get(week) }
+
   for week, headcount in one {
     if headcount != other[week] { return week }
   }

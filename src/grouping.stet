@@ -12,14 +12,19 @@ const pool_size = 2048
 
 // The seasons' numbers, in an order that suits crews like this one.
 pub fn group(orchard: Orchard, seed: Int, count: Size, crew: [Headcount]) -> List<u32> {
-  claim result.size == count
+  // Every season is played, once.
+  claim result.size == count and every number in 0..count { result.has(u32(number)) }
 
   var numbers = List.filled_by(count, number => u32(number))
   var losses = parallel.filled_by(count, number => {
     loss_times(orchard, Season.draw(orchard, seed, number), crew)
   })
 
+  spec in_order = numbers
+  prove every number in 0..count { in_order[number] == number }
   parallel.each_index(count.ceil_div(pool_size), pool => {
+    invariant is_permutation(numbers, in_order)
+
     arrange(edit losses.chunk_up_to(pool, pool_size), edit numbers.chunk_up_to(pool, pool_size))
   })
 
@@ -42,6 +47,8 @@ fn loss_times(orchard: Orchard, season: Season, crew: [Headcount]) -> u32 {
 
 // Starts each batch with the season that loses fruit most often, and adds its best matches.
 fn arrange(edit losses: [u32], edit numbers: [u32]) {
+  claim is_permutation(numbers, old numbers)
+
   var in_batch: u32 = 0
   for at in 0..losses.size {
     is_first = at % lane_count == 0
