@@ -198,6 +198,8 @@ inline fn find_paces<N: Whole>(
 const work_offset = 499.5
 const bins_per_work = 1.0 / full_bin
 
+inline fn hours_begun<N: Whole>(work: N, pace: N) -> N { (work / pace).rounded_up() }
+
 inline fn WeekRows.pick_for_day(edit self, rates: Rates<N>, day: Day<N>, edit paces: Paces<N>) {
   var pickable = row_of<N>(0)
   for k in 0..lane_count {
@@ -208,7 +210,7 @@ inline fn WeekRows.pick_for_day(edit self, rates: Rates<N>, day: Day<N>, edit pa
     is_out = work > @part_bin[k]
     is_picking = is_out & (ripe > 0)
     work_to_finish = ripe.mul_add(full_bin, -work_offset - @part_bin[k])
-    hours = lesser((work_to_finish / pace).rounded_up(), day.dry_hours[k])
+    hours = lesser(hours_begun(work_to_finish, pace), day.dry_hours[k])
     unfinished = capacity.mul_add(-full_bin, work)
 
     @worked_hours[k] = if is_picking { @worked_hours[k] + hours } else { @worked_hours[k] }

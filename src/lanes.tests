@@ -1,6 +1,7 @@
 import sim
 import ./hourly
-import ./orchard { Headcount, Plan, Price, Weather }
+import ./orchard { Headcount, Plan, Price, Weather, max_blocks, max_crew, max_weeks }
+import ./plain
 import ./samples { any_crew, any_orchard, block, steady }
 
 fn with_plans(take orchard: Orchard, crews: [List<Headcount>]) -> Orchard {
@@ -11,6 +12,15 @@ fn expect_plain_results(given: Orchard, crews: [List<Headcount>], seed: Int, sea
   orchard = with_plans(given, crews)
   seasons = List.filled_by(season_count, number => Season.draw(orchard, seed, number))
   expected = crews.map(crew => seasons.map(season => hourly.play(orchard, season, crew)))
+  expect_results<F64>(orchard, seasons, expected)
+  if calendar.fits_f32(orchard) { expect_results<F32>(orchard, seasons, expected) }
+}
+
+// The same, for orchards that would take the hourly run too long.
+fn expect_like_plain(given: Orchard, crews: [List<Headcount>], seed: Int, season_count: Size) {
+  orchard = with_plans(given, crews)
+  seasons = List.filled_by(season_count, number => Season.draw(orchard, seed, number))
+  expected = crews.map(crew => seasons.map(season => plain.play(orchard, season, crew)))
   expect_results<F64>(orchard, seasons, expected)
   if calendar.fits_f32(orchard) { expect_results<F32>(orchard, seasons, expected) }
 }
@@ -109,6 +119,86 @@ test "up to that limit, work is rounded down to whole bins exactly" {
     expect (F32(bins * full_bin) - work_offset).rounded_product(bins_per_work) == F32(bins)
     expect (F32(bins * full_bin - 1) - work_offset).rounded_product(bins_per_work) == F32(bins - 1)
   }
+}
+
+// The fastest crew's pace, and its work in the longest day.
+const most_pace = max_crew * 10 * full_bin
+const most_work = 24 * most_pace + full_bin
+
+test "an F64 rounds work down exactly, up to the most that any crew can do" {
+  for bins in 1..=most_work / full_bin {
+    expect (F64(bins * full_bin) - work_offset).rounded_product(bins_per_work) == F64(bins)
+    expect (F64(bins * full_bin - 1) - work_offset).rounded_product(bins_per_work) == F64(bins - 1)
+  }
+}
+
+// Rounding never reverses an order, so the work between these edges is right too.
+test "an F32 counts a begun hour as a whole one, at every pace that it's used for" {
+  hours = each(1..25)
+  var wrong = 0
+  for pace in 1..=(1 << 23) / hours {
+    wrong += Int(hours_begun(F32(pace * hours), F32(pace)) != F32(hours))
+    wrong += Int(hours_begun(F32(pace * (hours - 1) + 1), F32(pace)) != F32(hours))
+  }
+
+  expect wrong == 0
+}
+
+test "an F64 counts a begun hour as a whole one, at the fastest paces" {
+  hours = each(1..25)
+  for pace in most_pace - 1000..=most_pace {
+    expect hours_begun(F64(pace * hours), F64(pace)) == F64(hours)
+    expect hours_begun(F64(pace * (hours - 1) + 1), F64(pace)) == F64(hours)
+  }
+}
+
+// A year of slow picking on a small crop, so that only the paid hours can be too many for an F32.
+fn idle_year(beds: Headcount, guaranteed_hours: Int) -> Orchard {
+  var orchard = steady(52, [block(60_000, 0, 400)])
+  orchard.beds = beds
+  orchard.terms.guaranteed_hours = guaranteed_hours
+  orchard.pickers.starting_bins_per_hour = 0.001
+  orchard.pickers.full_bins_per_hour = 0.001
+  orchard
+}
+
+test "an F32 is used up to the most paid hours that it holds, and no further" {
+  orchard = idle_year(each(960, 961), each(167, 168))
+  expect calendar.fits_f32(orchard) == (orchard.beds == 960)
+  expect_like_plain(orchard, [List.filled(52, orchard.beds), List.filled(52, 959)], 1, lane_count)
+}
+
+test "a grower's plan with more jobs than beds counts toward those limits" {
+  orchard = with_plans(idle_year(10, 167), [List.filled(52, 4999)])
+  expect not calendar.fits_f32(orchard)
+
+  // In an F32, these hours would be rounded.
+  seasons = [Season.draw(orchard, 1, 0)]
+  tree = CrewTree(52, [orchard.plans[0].crew])
+  wages = 52 * 4999 * 167 * orchard.terms.hourly_wage.units
+  expect bills(orchard, [Batch<F64>(orchard, seasons)], tree, none).0[0].wages == wages
+  expect bills(orchard, [Batch<F32>(orchard, seasons)], tree, none).0[0].wages != wages
+}
+
+test "nothing wraps in a full batch's bill, with every size and price at its limit" {
+  var orchard =
+    steady(max_weeks, List.filled(max_blocks, block(1_000_000, 0, 400, bin_value: 10_000_000)))
+  orchard.terms.guaranteed_hours = 7 * 24
+  orchard.terms.hourly_wage = 10_000_000
+  orchard.terms.cost_per_hire = 10_000_000
+  orchard.pickers.weekly_quit_percent = 100
+  orchard.weather.rain_percent_by_week.fill(100)
+  orchard.beds = max_crew
+  seasons = List.filled(lane_count, Season.draw(orchard, 1, 0))
+  tree = CrewTree(max_weeks, [List.filled(max_weeks, max_crew)])
+  cents: i128 = lane_count * 1_000_000_000
+  expect bills(orchard, [Batch<F64>(orchard, seasons)], tree, none).0 == [
+    Bill {
+      lost_fruit: cents * max_blocks * 1_000_000,
+      wages: cents * max_weeks * max_crew * 7 * 24,
+      hiring: cents * max_weeks * max_crew,
+    },
+  ]
 }
 
 test "nothing wraps with the largest and fastest crew on the longest day" {

@@ -5,8 +5,8 @@ import time
 
 // These limits keep a day's work within a 32-bit lane, and a season's cents within an Int.
 pub const max_crew = 5000
-const max_blocks = 1000
-const max_weeks = 52
+pub const max_blocks = 1000
+pub const max_weeks = 52
 
 pub type Money = Decimal(2)
 pub type Price = Money where 0 <= it <= 10_000_000
