@@ -2,7 +2,7 @@ import sim
 import ./hourly
 import ./orchard { Headcount, Plan, Price, Weather, max_blocks, max_crew, max_weeks }
 import ./plain
-import ./samples { any_crew, any_orchard, block, steady }
+import ./samples { any_crew, any_large_crews, any_large_orchard, any_orchard, block, steady }
 
 fn with_plans(take orchard: Orchard, crews: [List<Headcount>]) -> Orchard {
   Orchard { ..orchard, plans: crews.map(crew => Plan { name: "given", crew }) }
@@ -65,6 +65,18 @@ fn any_similar_crews(weeks: Size) -> List<List<Headcount>> {
 test "crews that share weeks and jobs get their own results, over a long harvest" (seed: Int) {
   orchard = any_orchard(most_weeks: 10, most_blocks: 30)
   expect_plain_results(orchard, any_similar_crews(orchard.weeks()), seed, 2)
+}
+
+test "the lanes match the plain run on orchards up to the file's limits" (seed: Int) {
+  set_time_limit(120s)
+  orchard = any_large_orchard(for_f32: false)
+  expect_like_plain(orchard, any_large_crews(orchard, 3), seed, 2)
+}
+
+test "the lanes match the plain run on orchards up to an F32's limits" (seed: Int) {
+  set_time_limit(120s)
+  orchard = any_large_orchard(for_f32: true)
+  expect_like_plain(orchard, any_large_crews(orchard, 3), seed, 2)
 }
 
 test "the lanes match the plain run when pickers are still learning after many weeks" {

@@ -2,7 +2,7 @@
 import sim
 import ./crop { Tally }
 import ./hourly
-import ./samples { any_orchard, block, steady }
+import ./samples { any_large_crews, any_large_orchard, any_orchard, block, steady }
 
 fn run(orchard: Orchard, crew: [Headcount]) -> Outcome {
   play(orchard, Season.draw(orchard, 1, 0), crew)
@@ -70,5 +70,13 @@ test "it matches the hourly run on any orchard" (seed: Int) {
   orchard = any_orchard(most_weeks: 8, most_blocks: 20)
   season = Season.draw(orchard, seed, 0)
   crew = List.filled_by(orchard.weeks(), _ => Headcount(Sim.below(sim.one_of([3, 10, 140]))))
+  expect play(orchard, season, crew) == hourly.play(orchard, season, crew)
+}
+
+test "it matches the hourly run on orchards up to the file's limits" (seed: Int) {
+  set_time_limit(120s)
+  orchard = any_large_orchard(for_f32: false)
+  season = Season.draw(orchard, seed, 0)
+  crew = any_large_crews(orchard, 1)[0]
   expect play(orchard, season, crew) == hourly.play(orchard, season, crew)
 }

@@ -3,7 +3,8 @@ import sim
 import tasks
 import time
 import ./orchard {
-  Bins, BinsPerHour, Block, Headcount, Orchard, Percent, Pickers, Price, Terms, Weather,
+  Bins, BinsPerHour, Block, Headcount, Orchard, Percent, Pickers, Price, Terms, Weather, max_blocks,
+  max_crew, max_weeks,
 }
 
 pub const example_source: [u8] = embed "../examples/orchard.json"
@@ -89,4 +90,78 @@ pub fn stops(work: fn()) -> Bool {
   sim.allow_panics(1)
   tasks.isolated(work) catch tasks.StopReport(_) { return true }
   false
+}
+
+// From 0 to `most`, which it favors.
+fn up_to(most: Size) -> Size { sim.one_of([most, Sim.below(most + 1), Sim.below(most + 1)]) }
+
+fn any_price() -> Price { Price.units(up_to(sim.one_of([2, 50_000, 1_000_000_000]))) }
+
+// An orchard of any size up to the file's limits. Its crop is about what a full house can pick, so
+// that some is picked and some is lost. With `for_f32`, it tends to be near the limits of an F32.
+pub fn any_large_orchard(for_f32: Bool) -> Orchard {
+  weeks = 1 + up_to(sim.one_of([16, max_weeks - 1]))
+  beds =
+    1 + up_to(if for_f32 { min((1 << 23) / (168 * weeks), max_crew) - 1 } else { max_crew - 1 })
+  (days, hours) = (1 + up_to(6), 1 + up_to(23))
+  full_pace = up_to(if for_f32 { min(((1 << 23) - 1000) / (beds * hours), 10_000) } else { 10_000 })
+  block_count = 1 + up_to(sim.one_of([5, 60, max_blocks - 1]))
+  longest_window = sim.one_of([3, 15, 60, 400])
+  most_shift = sim.one_of([0, 3, 3, 20, 365])
+  capacity = beds * full_pace * hours * days * weeks / 1000
+  var most_bins = min(sim.one_of([1, 2, 4]) * capacity / block_count, 999_999)
+  if for_f32 {
+    most_ripe = block_count * (longest_window + 2 * most_shift) / (7 * weeks) + 1
+    most_bins = min(most_bins, 65_534 / min(most_ripe, block_count))
+  }
+
+  Orchard {
+    first_day: date(0),
+    beds,
+    weather: Weather {
+      rain_percent_by_week: List.filled_by(weeks, _ => any_percent()),
+      spell_percent: any_percent(),
+      shift_days: up_to(most_shift),
+    },
+    terms: Terms {
+      days_per_week: days,
+      hours_per_day: hours,
+      guaranteed_hours: up_to(sim.one_of([days * hours, 7 * 24])),
+      hourly_wage: any_price(),
+      cost_per_hire: any_price(),
+    },
+    pickers: Pickers {
+      starting_bins_per_hour: BinsPerHour.units(up_to(full_pace)),
+      full_bins_per_hour: BinsPerHour.units(full_pace),
+      days_to_full_speed: 1 + up_to(sim.one_of([40, 364])),
+      weekly_quit_percent: any_percent(),
+      weeks_to_replace: up_to(sim.one_of([2, 8, max_weeks])),
+    },
+    blocks: List.filled_by(block_count, _ => {
+      first = Sim.below(7 * weeks + 10) - 10
+      Block {
+        ..block(1 + Sim.below(most_bins + 1), first, first + up_to(longest_window), any_price()),
+        shift_days: Sim.below(most_shift + 1),
+      }
+    }),
+  }
+}
+
+// Crews like the search's: each differs from the one before in a run of weeks.
+pub fn any_large_crews(orchard: Orchard, count: Size) -> List<List<Headcount>> {
+  weeks = orchard.weeks()
+  var crew = List.filled(weeks, orchard.beds)
+  for edit size in crew {
+    size -= Sim.below(sim.one_of([1, 1 + orchard.beds / 8, orchard.beds]))
+  }
+
+  List.filled_by(count, _ => {
+    first = Sim.below(weeks)
+    step = sim.one_of([-1, 1]) * up_to(sim.one_of([1, 40, orchard.beds]))
+    for edit size in crew[first..first + up_to(weeks - first)] {
+      size = (size + step).clamp(0, orchard.beds)
+    }
+
+    crew
+  })
 }
