@@ -13,7 +13,7 @@ pub type Advice {
 pub fn advise(
   simulator: Simulator,
   plans: [Plan],
-  search_bills: Map<List<Headcount>, Bill> = Map(),
+  search_bills: Map<List<Headcount>, Bill>,
 ) -> Advice {
   spec beds = simulator.orchard.beds
 

@@ -5,14 +5,14 @@ test "a cheaper plan is passed over if it needs one bed too many in any week" {
   var orchard = steady(2, [block(2000, 0, 13)])
   orchard.plans.push(crowded)
   simulator = Simulator(orchard, 1, 1)
-  advice = advise(simulator, [
-    crowded,
-    Plan { name: "few", crew: [2, 2] },
-    Plan { name: "full", crew: [10, 10] },
-  ])
+  advice = advise(
+    simulator,
+    [crowded, Plan { name: "few", crew: [2, 2] }, Plan { name: "full", crew: [10, 10] }],
+    Map(),
+  )
   expect advice.summaries[0].cost() < advice.summaries[2].cost()
   expect advice.recommended == 2
-  expect advise(simulator, [crowded]).recommended is none
+  expect advise(simulator, [crowded], Map()).recommended is none
 }
 
 test "a tie in cost goes to more hours, and then to the first plan" {

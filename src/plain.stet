@@ -51,6 +51,9 @@ pub fn play(orchard: Orchard, season: Season, crew: [Headcount]) -> Outcome {
   // The hours worked are enough for the bins, and none of them is on a wet day or a day off.
   claim every number, week in result.weeks { has_true_hours(orchard, season, number, week) }
 
+  // No week has more pickers than jobs, so a plan that fits the beds houses them all.
+  claim every number, week in result.weeks { week.pickers <= crew[number] }
+
   order = season.by_urgency
   var crops = order.map(at => Crop(orchard.blocks[at].bins, season.windows[at]))
   var in_season = InSeason(season), staff = Staff(orchard.pickers, crew.size), weeks = List<Week>()
@@ -70,11 +73,16 @@ pub fn play(orchard: Orchard, season: Season, crew: [Headcount]) -> Outcome {
     }
 
     invariant every number, it in weeks { has_true_hours(orchard, season, number, it) }
+    invariant staff.counts_each_job()
+    invariant every number, it in weeks { it.pickers <= crew[number] }
 
     staff.resize(week, headcount)
+    spec hired = staff.intakes
+    prove hired == hired[..week + 1] + hired[week + 1..]
     weeks.push(
       play_week(orchard, season, week, edit staff.intakes[..week + 1], edit in_season, edit crops)
     )
+    prove staff.intakes == staff.intakes[..week + 1] + hired[week + 1..]
     staff.replace_leavers(orchard.pickers, season, week)
     spec mondays = mondays + [picked(crops)]
   }
@@ -113,6 +121,7 @@ fn play_week(
   }
 
   claim has_true_hours(orchard, season, week, result)
+  claim result.pickers == headcount_of(intakes) and result.pickers == headcount_of(old intakes)
   claim result.paid_hours == max(result.worked_hours, orchard.terms.guaranteed_hours)
 
   in_season.open_until(crops, 7 * week + 6)
@@ -125,10 +134,10 @@ fn play_week(
   for weekday in 0..7 {
     invariant are_in_order(orchard, season, crops) and in_season.suits(crops)
     invariant first <= in_season.start and in_season.covers(crops, 7 * week + weekday, 7 * week + 6)
-    invariant have_pace(orchard, intakes) and pickers == intakes.sum(it => Int(it.pickers))
+    invariant have_pace(orchard, intakes) and pickers == headcount_of(intakes)
     invariant part_bin < full_bin
     invariant (picked(crops).sum() - picked(monday).sum()) * full_bin + part_bin
-      <= pickers * orchard.pickers.full_bins_per_hour.units * worked_hours
+      <= pickers * orchard.pickers.full_pace() * worked_hours
     invariant worked_hours
       <= orchard.terms.hours_per_day * dry_workdays(orchard, season, 7 * week, 7 * week + weekday)
     invariant every at, it in crops {
@@ -212,33 +221,23 @@ inline fn play_day(
   proved require every it in crops { it.tally.spoiled == 0 or it.window.last < day }
   proved require have_pace(orchard, intakes) and part_bin < full_bin
   claim have_pace(orchard, intakes) and part_bin < full_bin
-  claim intakes.sum(it => Int(it.pickers)) == (old intakes).sum(it => Int(it.pickers))
+  claim headcount_of(intakes) == headcount_of(old intakes)
   claim every at, it in crops {
     only_picks_ripe((old crops)[at], it, day)
       and (it == (old crops)[at]
         or (in_season.start <= at < in_season.end and is_dry_workday(orchard, season, day)))
   }
 
-  claim is_fair_day(
-    orchard,
-    season,
-    day,
-    intakes.sum(it => Int(it.pickers)),
-    picked(old crops),
-    picked(crops),
-  )
+  claim is_fair_day(orchard, season, day, headcount_of(intakes), picked(old crops), picked(crops))
   claim result <= if is_dry_workday(orchard, season, day) { orchard.terms.hours_per_day } else { 0 }
   claim (picked(crops).sum() - picked(old crops).sum()) * full_bin + part_bin
-    <= old part_bin
-      + intakes.sum(it => Int(it.pickers)) * orchard.pickers.full_bins_per_hour.units * result
+    <= old part_bin + headcount_of(intakes) * orchard.pickers.full_pace() * result
 
   terms = orchard.terms
   if day % 7 >= terms.days_per_week { return 0 }
 
   pace = intakes.sum(it => Int(it.pickers) * it.pace)
-  proof pace_of_crew(
-    intakes, orchard.pickers.starting_bins_per_hour.units, orchard.pickers.full_bins_per_hour.units,
-  )
+  proof pace_of_crew(intakes, orchard.pickers.starting_pace(), orchard.pickers.full_pace())
   today = Workday { day, is_rainy: season.is_rainy[day], hours: terms.hours_per_day, pace }
   hours = pick_for_day(edit crops[in_season.start..in_season.end], edit part_bin, today)
   proof picked_within(old crops, crops, in_season.start, in_season.end)
@@ -249,7 +248,7 @@ inline fn play_day(
 inline fn learn(orchard: Orchard, edit intakes: [Intake]) {
   proved require have_pace(orchard, intakes)
   claim have_pace(orchard, intakes)
-  claim intakes.sum(it => Int(it.pickers)) == (old intakes).sum(it => Int(it.pickers))
+  claim headcount_of(intakes) == headcount_of(old intakes)
 
   (gain, full_pace) = (u16(orchard.pickers.daily_gain()), u16(orchard.pickers.full_pace()))
   for edit it in intakes { it.pace = min(it.pace + gain, full_pace) }
@@ -296,11 +295,18 @@ fn Staff.new(pickers: Pickers, weeks: Size) -> Staff {
 
 // Ends the newest jobs, or opens more.
 fn Staff.resize(edit self, week: Size, headcount: Headcount) {
+  proved require @counts_each_job()
+  claim @counts_each_job() and @start_weeks.size == headcount
   claim @intakes.size == old @intakes.size
   claim every at, it in @intakes { it.pace == (old @intakes)[at].pace }
 
   kept = min(headcount, @start_weeks.size)
-  for start_week in @start_weeks[kept..] { @intakes[start_week].pickers -= 1 }
+  for ended, start_week in @start_weeks[kept..] {
+    invariant headcount_of(@intakes) == @start_weeks.size - ended
+
+    @intakes[start_week].pickers -= 1
+  }
+
   @start_weeks.truncate(kept)
   @start_weeks.grow_to(headcount, u8(week))
   @intakes[week].pickers += u16(headcount - kept)
@@ -308,6 +314,8 @@ fn Staff.resize(edit self, week: Size, headcount: Headcount) {
 
 // Few pickers leave, so it looks for them among 64 jobs at a time.
 simd fn Staff.replace_leavers(edit self, pickers: Pickers, season: Season, week: Size) {
+  proved require @counts_each_job()
+  claim @counts_each_job()
   claim @intakes.size == old @intakes.size
   claim every at, it in @intakes { it.pace == (old @intakes)[at].pace }
 

@@ -1,4 +1,5 @@
-import ./samples { stops }
+import sim
+import ./samples { any_large_crews, any_large_orchard, any_orchard, block, steady, stops }
 
 fn in_order(take sums: Ledger) -> Ledger {
   sums.costs.sort()
@@ -26,6 +27,39 @@ test "each of many crews gets its own ledger" {
   crews = List.filled_by(crews_at_once + 2, size => List.filled(orchard.weeks(), Headcount(size)))
   simulator = Simulator(orchard, 7, 2)
   expect simulator.ledgers(crews).map(it => it.bill) == simulator.bills(crews)
+}
+
+fn expect_plain_bills(orchard: Orchard, crews: [List<Headcount>], seed: Int, count: SeasonCount) {
+  seasons = List.filled_by(count, number => Season.draw(orchard, seed, number))
+  expected = crews.map(crew => {
+    var sum = Bill {}
+    for season in seasons { sum.add(plain.play(orchard, season, crew).bill(orchard)) }
+    sum
+  })
+
+  expect Simulator(orchard, seed, count, likely_crew: crews[0]).bills(crews) == expected
+}
+
+// With more batches than parts, a part plays one batch after another in the same scratch space.
+test "crews that are billed together get the plain run's bills, over many batches" (seed: Int) {
+  set_time_limit(120s)
+  var orchard = any_orchard()
+  orchard.beds += 1
+  expect_plain_bills(orchard, any_large_crews(orchard, 4), seed, part_count * lane_count + 20)
+}
+
+test "the lanes that it chooses give the plain run's bills, up to the file's limits" (seed: Int) {
+  set_time_limit(120s)
+  orchard = any_large_orchard(for_f32: Sim.below(2) == 0)
+  expect_plain_bills(orchard, any_large_crews(orchard, 3), seed, 1)
+}
+
+test "it chooses wider lanes when only the paid hours are too many for an F32" {
+  var orchard = steady(52, [block(10, 0, 5)])
+  orchard.beds = 4999
+  orchard.terms.guaranteed_hours = 167
+  orchard.terms.hours_per_day = 1
+  expect_plain_bills(orchard, [List.filled(52, 4999)], 1, 1)
 }
 
 // Its lanes were laid out for other weather than the plain run will draw.

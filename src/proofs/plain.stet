@@ -15,6 +15,11 @@ spec fn are_in_order(orchard: Orchard, season: Season, crops: [Crop]) -> Bool {
     }
 }
 
+spec fn headcount_of(intakes: [Intake]) -> Int { intakes.sum(it => Int(it.pickers)) }
+
+// Each job has one picker, who has started or will.
+spec fn Staff.counts_each_job(self) -> Bool { headcount_of(@intakes) == @start_weeks.size }
+
 spec fn have_pace(orchard: Orchard, intakes: [Intake]) -> Bool {
   every it in intakes {
     orchard.pickers.starting_bins_per_hour.units
@@ -64,8 +69,8 @@ proof fn picked_within(before: [Crop], after: [Crop], start: Int, end: Int) {
 
 proof fn pace_of_crew(intakes: [Intake], least: Int, most: Int) {
   require every it in intakes { least <= it.pace <= most }
-  claim intakes.sum(it => Int(it.pickers) * it.pace) >= intakes.sum(it => Int(it.pickers)) * least
-  claim intakes.sum(it => Int(it.pickers) * it.pace) <= intakes.sum(it => Int(it.pickers)) * most
+  claim intakes.sum(it => Int(it.pickers) * it.pace) >= headcount_of(intakes) * least
+  claim intakes.sum(it => Int(it.pickers) * it.pace) <= headcount_of(intakes) * most
 
   if intakes.size > 0 { pace_of_crew(intakes[..intakes.size - 1], least, most) }
 }
