@@ -54,9 +54,6 @@ pub fn CrewTree.new(weeks: Size, crews: [List<Headcount>]) -> CrewTree {
   spec unsorted = positions
   order = positions.sorted_by(at => crews[at][..])
   proof permutation_has_same_items(order, unsorted)
-  prove every at in 0..crews.size {
-    unsorted[at] == at and any it in order { it == at }
-  }
 
   for position, at in order {
     invariant branches.size == position

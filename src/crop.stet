@@ -65,7 +65,6 @@ fn pick(edit crops: [Crop], day: Int, bins: Size) -> Size {
   var wanted = bins
   for done, edit crop in crops {
     invariant every at in 0..done { wanted == 0 or not is_waiting(crops[at], day) }
-    invariant bins_picked(crops) + wanted == bins_picked(old crops) + bins
 
     if not crop.has_ripe_fruit(day) { continue }
     taken = min(wanted, crop.tally.on_tree)

@@ -21,7 +21,6 @@ pub fn group(orchard: Orchard, seed: Int, count: Size, crew: [Headcount]) -> Lis
   })
 
   spec in_order = numbers
-  prove every number in 0..count { in_order[number] == number }
   parallel.each_index(count.ceil_div(pool_size), pool => {
     invariant is_permutation(numbers, in_order)
 

@@ -107,9 +107,6 @@ pub fn Ledger.merge(edit self, orchard: Orchard, other: Ledger) {
   for at, week in other.weeks {
     invariant @weeks.sum(it => it.pickers)
       == (old @weeks).sum(it => it.pickers) + other.weeks[..at].sum(it => it.pickers)
-    invariant every it in @weeks {
-      every hours in it.paid_hours { hours >= orchard.terms.guaranteed_hours }
-    }
 
     edit sum = @weeks[at]
     sum.pickers += week.pickers

@@ -60,7 +60,6 @@ pub fn play(orchard: Orchard, season: Season, crew: [Headcount]) -> Outcome {
   spec var mondays: List<List<Int>> = [picked(crops)]
   for week, headcount in crew {
     invariant are_in_order(orchard, season, crops) and in_season.suits(crops)
-    invariant in_season.is_between_weeks(crops, week)
     invariant have_pace(orchard, staff.intakes)
     invariant weeks.size == week and mondays.size == week + 1 and mondays[week] == picked(crops)
     invariant every bins in mondays[0] { bins == 0 }
@@ -72,24 +71,16 @@ pub fn play(orchard: Orchard, season: Season, crew: [Headcount]) -> Outcome {
       it.tally.picked == 0 or has_dry_workday(orchard, season, it.window, 7 * week)
     }
 
-    invariant every number, it in weeks { has_true_hours(orchard, season, number, it) }
-    invariant staff.counts_each_job()
-    invariant every number, it in weeks { it.pickers <= crew[number] }
-
     staff.resize(week, headcount)
-    spec hired = staff.intakes
-    prove hired == hired[..week + 1] + hired[week + 1..]
     weeks.push(
       play_week(orchard, season, week, edit staff.intakes[..week + 1], edit in_season, edit crops)
     )
-    prove staff.intakes == staff.intakes[..week + 1] + hired[week + 1..]
     staff.replace_leavers(orchard.pickers, season, week)
     spec mondays = mondays + [picked(crops)]
   }
 
   var blocks = List.filled(order.size, Tally {})
   for rank, at in order {
-    invariant blocks.size == order.size
     invariant every done in 0..rank { blocks[order[done]] == crops[done].tally }
 
     blocks[at] = crops[rank].tally

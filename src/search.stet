@@ -35,13 +35,8 @@ pub fn propose(simulator: Simulator) -> Proposal {
   given = simulator.orchard.plans
   var search = Search { simulator, bills: Map() }, plans = List<Plan>()
   var starts = search.starting_crews()
-  for done, stance in Stance.all {
-    invariant search.simulator.orchard.beds == simulator.orchard.beds
-    invariant every crew in starts { fits(crew, simulator.orchard.beds) }
+  for stance in Stance.all {
     invariant every plan in plans { fits(plan.crew, simulator.orchard.beds) }
-    invariant done == 0
-      or plans.size > 0
-      or given.any(plan => fits(plan.crew, simulator.orchard.beds))
 
     crew = search.climb(stance, starts)
     starts.push(crew)

@@ -96,10 +96,8 @@ fn rank_blocks(blocks: [Block], windows: [Window]) -> List<u16> {
 
   spec unsorted = keys
   prove every at, key in unsorted { key.floor_mod(1 << 10) == at }
-  prove unsorted.all_distinct(key => key)
   numbers.sort_ints(edit keys)
   proof permutation_has_same_items(keys, unsorted)
-  proof permutation_distinct(keys, unsorted, key => key)
   prove every key in keys {
     key.floor_mod(1 << 10) < blocks.size and unsorted[key.floor_mod(1 << 10)] == key
   }

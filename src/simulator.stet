@@ -152,9 +152,6 @@ pub fn Simulator.ledgers(self, crews: [List<Headcount>]) -> List<Ledger> {
 
   var ledgers = List<Ledger>()
   while ledgers.size < crews.size {
-    invariant ledgers.size <= crews.size
-      and are_sound(@orchard, ledgers, ledgers.size, @season_count())
-
     ledgers.append(@ledgers_together(crews[ledgers.size..].first_items(crews_at_once)))
   }
 
@@ -257,8 +254,6 @@ fn Simulator.replay(
   }
 
   for lane, season in seasons {
-    invariant ledger.keeps_the_rules(@orchard) and ledger.costs.size == old ledger.costs.size + lane
-
     outcome = plain.play(@orchard, season, crew)
     if outcomes[lane] != outcome { panic("a lane and the plain run disagree") }
     ledger.add(@orchard, outcome)

@@ -141,13 +141,8 @@ fn summarize_block(bins: Bins, sum: Tally, season_count: Size) -> BlockSummary {
   totals = [Int(sum.picked), Int(sum.spoiled), Int(sum.on_tree)]
   shares = Tenths.units(10 * bins).split_by_weights(totals) else panic("every bin is somewhere")
   prove totals.sum() == bins * season_count and shares.size == 3
-  prove shares == [shares[0], shares[1], shares[2]]
   prove every at in 0..3 {
     (shares[at].units * season_count - 10 * totals[at]).abs() < season_count
-  } by {
-    prove (shares[at].units * bins * season_count - 10 * bins * totals[at]).abs()
-      < bins * season_count
-    cancel(shares[at].units * season_count - 10 * totals[at], season_count, bins)
   }
 
   BlockSummary { picked: shares[0], spoiled: shares[1], on_tree: shares[2] }

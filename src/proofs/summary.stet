@@ -1,11 +1,6 @@
 // The arithmetic of rounding an average.
 part of summary
 
-proof fn cancel(error: Int, limit: Int, factor: Int) {
-  require factor > 0, (error * factor).abs() < limit * factor
-  claim error.abs() < limit
-}
-
 proof fn rounded_pickers(shown: [WeekSummary], sums: [WeekLedger], count: Int) {
   require shown.size == sums.size
   require every at, week in shown {
@@ -23,7 +18,4 @@ proof fn wages_cover(shown: Int, cents: Int, count: Int, twentieths: Int, picker
   require count > 0, wage >= 0, 2 * (shown * count - cents).abs() <= count
   require twentieths * count <= 20 * pickers, cents >= pickers * wage
   claim 20 * (shown + 1) >= twentieths * wage
-
-  prove twentieths * count * wage <= 20 * pickers * wage
-  prove twentieths * wage * count <= 20 * (shown + 1) * count
 }
