@@ -64,6 +64,10 @@ pub fn Ledger.add(edit self, orchard: Orchard, outcome: Outcome) {
   proved require outcome.weeks.size == @weeks.size and outcome.pays_fairly(orchard)
   claim @keeps_the_rules(orchard) and @season_count() == (old self).season_count() + 1
   claim is_sum(@blocks, old @blocks, outcome.blocks)
+  claim every at, week in @weeks {
+    week.pickers == (old @weeks)[at].pickers + outcome.weeks[at].pickers
+  }
+
   claim is_bill_of_both(@bill, old @bill, outcome.bill(orchard))
 
   bill = outcome.bill(orchard)
@@ -98,6 +102,10 @@ pub fn Ledger.merge(edit self, orchard: Orchard, other: Ledger) {
   claim @keeps_the_rules(orchard)
   claim @season_count() == (old self).season_count() + other.season_count()
   claim is_sum(@blocks, old @blocks, other.blocks)
+  claim every at, week in @weeks {
+    week.pickers == (old @weeks)[at].pickers + other.weeks[at].pickers
+  }
+
   claim is_bill_of_both(@bill, old @bill, other.bill)
 
   @bill.add(other.bill)

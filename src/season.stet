@@ -42,34 +42,50 @@ pub spec fn Season.is_ranked(self, orchard: Orchard) -> Bool {
   is_ranking(orchard.blocks, @windows, @by_urgency)
 }
 
+// The window is the block's own, moved no further than the year's shift and the block's allow.
+spec fn is_likely_window(orchard: Orchard, block: Block, window: Window) -> Bool {
+  shift = window.first - time.days_between(orchard.first_day, block.ripe_from)
+  shift.abs() <= orchard.weather.shift_days + block.shift_days
+    and window.last == time.days_between(orchard.first_day, block.ripe_until) + shift
+}
+
 // Draws the season with this number. It's the same however many others are drawn.
 pub fn Season.draw(orchard: Orchard, seed: Int, number: Size) -> Season {
-  claim result.is_ranked(orchard)
+  claim result.is_ranked(orchard) and result.is_rainy.size == 7 * orchard.weeks()
+  claim every at, block in orchard.blocks { is_likely_window(orchard, block, result.windows[at]) }
 
   var rng = random.stream(seed, number)
   turnover_key = u32.wrap(rng.next())
   year_shift = draw_shift(edit rng, orchard.weather.shift_days)
   is_rainy = draw_rain(edit rng, orchard.weather)
-  windows = orchard.blocks.map(block => {
-    shift = year_shift + draw_shift(edit rng, block.shift_days)
-    Window {
-      first: time.days_between(orchard.first_day, block.ripe_from) + shift,
-      last: time.days_between(orchard.first_day, block.ripe_until) + shift,
-    }
-  })
-
+  windows = orchard.blocks.map(block => draw_window(edit rng, orchard, block, year_shift))
   by_urgency = rank_blocks(orchard.blocks, windows)
   Season { is_rainy, windows, by_urgency, turnover_key }
 }
 
+fn draw_window(edit rng: random.Rng, orchard: Orchard, block: Block, year_shift: Int) -> Window {
+  proved require year_shift.abs() <= orchard.weather.shift_days
+  claim is_likely_window(orchard, block, result)
+
+  shift = year_shift + draw_shift(edit rng, block.shift_days)
+  Window {
+    first: time.days_between(orchard.first_day, block.ripe_from) + shift,
+    last: time.days_between(orchard.first_day, block.ripe_until) + shift,
+  }
+}
+
 // Up to `limit` days either way, with small shifts the likeliest.
 fn draw_shift(edit rng: random.Rng, limit: Size) -> Int {
+  claim result.abs() <= limit
+
   rng.between(0, limit) - rng.between(0, limit)
 }
 
 // A spell keeps yesterday's roll and not yesterday's weather, so that it bunches wet days together
 // without changing any week's odds.
 fn draw_rain(edit rng: random.Rng, weather: Weather) -> List<Bool> {
+  claim result.size == 7 * weather.rain_percent_by_week.size
+
   var is_rainy = List<Bool>(), roll = draw_percent(edit rng)
   for rain_percent in weather.rain_percent_by_week {
     for _ in 0..7 {

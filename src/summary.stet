@@ -65,6 +65,11 @@ spec fn is_average(block: BlockSummary, sum: Tally, season_count: Int) -> Bool {
     and (block.on_tree.units * season_count - 10 * sum.on_tree).abs() < season_count
 }
 
+// The filled jobs are the seasons' true average, to the nearest tenth.
+spec fn shows_pickers(week: WeekSummary, sum: WeekLedger, season_count: Int) -> Bool {
+  2 * (week.pickers.units * season_count - 10 * sum.pickers).abs() <= season_count
+}
+
 pub fn Summary.new(orchard: Orchard, plan: Plan, ledger: Ledger) -> Summary {
   require ledger.season_count() > 0
   proved require ledger.keeps_the_rules(orchard)
@@ -75,6 +80,10 @@ pub fn Summary.new(orchard: Orchard, plan: Plan, ledger: Ledger) -> Summary {
   claim is_mean(result.wages, ledger.bill.wages, ledger.season_count())
   claim every at, block in result.blocks {
     is_average(block, ledger.blocks[at], ledger.season_count())
+  }
+
+  claim result.weeks.size == ledger.weeks.size and every at, week in result.weeks {
+    shows_pickers(week, ledger.weeks[at], ledger.season_count())
   }
 
   count = ledger.season_count()
@@ -149,7 +158,7 @@ fn summarize_block(bins: Bins, sum: Tally, season_count: Size) -> BlockSummary {
 }
 
 fn summarize_week(week: WeekLedger, season_count: Size) -> WeekSummary {
-  claim (2 * result.pickers.units - 1) * season_count <= 20 * week.pickers
+  claim shows_pickers(result, week, season_count)
   claim if result.reliable_hours is some(hours) {
     any it in week.paid_hours { it == hours }
   }
