@@ -52,25 +52,54 @@ Start from [examples/orchard.json](examples/orchard.json). Fields marked * can b
 | `plans`* | Your own plans to compare, each with a `name` and a `crew` size for every week |
 
 ## What's proved, and what's tested
-Proved:
-- The plan that's chosen never has more jobs in a week than there are beds. Given each plan's
-  figures, one is chosen whenever any fits, and none that fits is cheaper.
-- In the plain run, which plays one season at a time, each block's picked, spoiled and unpicked bins
-  add up to its crop. Rounding a block's averages for the report keeps that sum.
-- In the plain run, each week's paid hours are at least the guarantee and at least the hours worked.
-- In the plain run, a day's picking takes nothing in the rain or outside a block's window. Of the
-  blocks that it's handed, it takes nothing from one while another that's ranked ahead has ripe
-  fruit left. Ranking the blocks, and handing each day its weather and the blocks that are in
-  season, are only tested.
+The report's figures come from the plain run, which plays one season at a time. Most of the proofs
+are about that. The SIMD lanes, which the search goes by, are checked against it.
 
-Checked on every run: each season of each plan in the report is replayed by the plain run, and the
-program stops if a lane differs. The lanes and the plain run are also tested against a model that
-goes hour by hour and picker by picker, on generated orchards, and the lanes are tested at the
-file's limits. That they match isn't proved, and nor is it that the lanes' floats stay exact.
+**Proved of every season in the plain run:**
+- Each block's picked, spoiled and unpicked bins add up to its crop. Unpicked fruit has spoiled if
+  its window has closed, and is otherwise still on the tree.
+- Fruit is picked only within its window, on a dry working day, and never while a more urgent block
+  has ripe fruit left. A season keeps only totals, so the claim is that days which follow these
+  rules add up to each block's and each week's bins ([src/diary.stet](src/diary.stet)).
+- Each window is the grower's, moved no further than the shifts allow, and the blocks are ranked by
+  urgency as NOTES.md says.
+- Ripe fruit is left on a dry working day only if the crew has picked what as many beginners would.
+  A week's hours are enough for its bins at full speed, and fit in its dry working days. The exact
+  pace between those bounds, and the exact hours, are only tested.
+- A week pays the guarantee or the hours worked, whichever is more, and the season's wages are those
+  hours for each picker. Every unpicked bin is charged for.
+- No week has more pickers than jobs. How many it does have is only tested.
 
-Only tested: reading the file, the random draws, learning and turnover, turning hours and bins into
-money, the averages, the printed report and the search. The search climbs from good plans to better
-ones, so it can miss the very cheapest.
+**Proved of each plan's figures:**
+- They count as many seasons as were asked for, and each bin once in each. A block's three averages
+  add up to its crop, and each is within a tenth of a bin of the true one.
+- Lost fruit, wages and hiring are the averages of the seasons' bills, to the cent. The wages cover
+  the guarantee for the jobs that are shown as filled, apart from rounding, and no sure hours are
+  under it.
+- The recommended plan never has more jobs in a week than there are beds, and none that fits is
+  cheaper. One is recommended if any fits, and the search always leaves one that does.
+
+These proofs end at the figures. That each plan is handed its own seasons' results, and the printing
+of the tables, are only tested. No proof rules out a panic.
+
+**Checked on every run,** which stops if the lanes and the plain run differ:
+- Every season of every plan in the report is played by both.
+- If the search billed a plan that's in the report, its bill is compared with those seasons'.
+- Of all the seasons that the search bills, up to about one in 65,000 is replayed. A small run may
+  have none, and a slip that's rare and only makes a better plan look dear could get past it.
+
+**Only tested:**
+- What the lanes compute. It's proved that seasons are grouped without losing one, and that each
+  crew gets one branch, which skips only the weeks that it shares with the one before. The lanes are
+  compared with the plain run on generated orchards up to the file's limits, and both with a model
+  that goes hour by hour and picker by picker.
+- That the lanes' floats stay exact and nothing wraps, since the prover can't show that a rounding
+  is exact. Rounding work to bins is tried at every edge, and so is rounding it to hours in an F32.
+  Each of the three limits on an F32 is tried at its edge, and a bill with everything at its limit.
+- Reading the file, the odds of the draws, learning and turnover, hiring costs, the bad year, the
+  other weekly averages, and which hours are the sure ones.
+- How good the search's plans are. It climbs from good plans to better ones, so it can miss the very
+  cheapest.
 
 ## Speed
 On four cores with AVX-512, the example takes 0.04 s. [examples/large.json](examples/large.json) has
@@ -93,7 +122,8 @@ rules, and `lanes` is their vector version, with these to help it:
 - `rows` has the vectors, and the floats that hold whole numbers.
 
 `simulator` runs them on all cores for `search`, which proposes plans, and for `advice`, which
-chooses one by the `summary` of its `ledger`. `report` lays out the tables.
+chooses one by the `summary` of its `ledger`. `report` lays out the tables. `diary` and src/proofs/
+are only for the prover.
 
 hourly.tests and plain_search.tests keep the season and the search as they were before tuning, for
 the tests to compare with. A small edit to `lanes` can stop its day from being vectorized, with no
