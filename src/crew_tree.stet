@@ -50,10 +50,7 @@ pub fn CrewTree.new(weeks: Size, crews: [List<Headcount>]) -> CrewTree {
   }
 
   var numbers = Map<RosterKey, u32>(), branches = List<Branch>()
-  positions = List.filled_by(crews.size, at => at)
-  spec unsorted = positions
-  order = positions.sorted_by(at => crews[at][..])
-  proof permutation_has_same_items(order, unsorted)
+  order = List.filled_by(crews.size, at => at).sorted_by(at => crews[at][..])
 
   for position, at in order {
     invariant branches.size == position

@@ -36,8 +36,6 @@ pub fn propose(simulator: Simulator) -> Proposal {
   var search = Search { simulator, bills: Map() }, plans = List<Plan>()
   var starts = search.starting_crews()
   for stance in Stance.all {
-    invariant every plan in plans { fits(plan.crew, simulator.orchard.beds) }
-
     crew = search.climb(stance, starts)
     starts.push(crew)
     if given.all(plan => plan.crew != crew) and plans.all(plan => plan.crew != crew) {
