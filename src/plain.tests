@@ -39,6 +39,14 @@ test "new pickers gain speed by picking, and not by waiting" {
   expect run(orchard, [1, 1, 1]).weeks.map(week => week.bins_picked) == [0, 4 + 5 + 6 + 7 + 8, 40]
 }
 
+test "beginners who pick nothing on their first day still work it, and learn" {
+  var orchard = steady(2, [block(1000, 0, 30)])
+  orchard.pickers.starting_bins_per_hour = 0
+  orchard.pickers.days_to_full_speed = 4
+  expect run(orchard, [1, 1]).weeks.map(week => (week.bins_picked, week.worked_hours))
+    == [(0 + 2 + 4 + 6 + 8, 40), (40, 40)]
+}
+
 test "a leaver's job stays empty until a beginner takes it" {
   var orchard = steady(4, [block(1000, 0, 30)])
   orchard.pickers.starting_bins_per_hour = 0.5
