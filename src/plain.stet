@@ -224,6 +224,19 @@ inline fn play_day(
   claim (picked(crops).sum() - picked(old crops).sum()) * full_bin + part_bin
     <= old part_bin + headcount_of(intakes) * orchard.pickers.full_pace() * result
 
+  // However slow the pickers are, ripe fruit on a dry working day brings them out. They work the
+  // whole day unless it runs out, and each is the faster for it, up to full speed.
+  spec can_pick = is_dry_workday(orchard, season, day) and headcount_of(old intakes) > 0
+  claim if can_pick and crops.any(it => is_waiting(it, day)) {
+    result == orchard.terms.hours_per_day
+  }
+
+  claim if can_pick and (old crops).any(it => is_waiting(it, day)) {
+    result > 0 and every at, it in intakes {
+      it.pace > (old intakes)[at].pace or it.pace == orchard.pickers.full_bins_per_hour.units
+    }
+  }
+
   terms = orchard.terms
   if day % 7 >= terms.days_per_week { return 0 }
 
