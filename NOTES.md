@@ -29,8 +29,8 @@
 - The whole crew works the same hours, and an hour that's begun is paid in full. There's no
   overtime rate or piece rate.
 - Only full bins count. Work on a part-filled bin is kept until the ripe fruit or the week runs out.
-- Any day with picking in it is a day of learning. The daily gain is rounded up to a thousandth of
-  a bin an hour.
+- Any day that the crew works is a day of learning, even if it fills no bin. The daily gain is
+  rounded up to a thousandth of a bin an hour.
 - Pickers quit only at the end of a week, so each has that week's whole guarantee.
 - Planned jobs are filled on time. When a crew shrinks the newest jobs end, and when it grows again
   they go to beginners.

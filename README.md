@@ -66,6 +66,8 @@ are about that. The SIMD lanes, which the search goes by, are checked against it
 - Ripe fruit is left on a dry working day only if the crew has picked what as many beginners would.
   A week's hours are enough for its bins at full speed, and fit in its dry working days. The exact
   pace between those bounds, and the exact hours, are only tested.
+- However slow the pickers are, they go out to ripe fruit on a dry working day, work until the day
+  or the fruit runs out, and get faster. This is proved of each day, and not of the week's totals.
 - A week pays the guarantee or the hours worked, whichever is more, and the season's wages are those
   hours for each picker. Every unpicked bin is charged for.
 - No week has more pickers than jobs. How many it does have is only tested.

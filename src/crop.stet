@@ -103,10 +103,16 @@ pub fn pick_for_day(edit crops: [Crop], edit part_bin: Size, today: Workday) -> 
   // On a dry day, ripe fruit is only left once the crew has picked all that it can.
   claim if not today.is_rainy and crops.any(crop => is_waiting(crop, today.day)) {
     bins_picked(crops) - bins_picked(old crops)
-      == (old part_bin + today.pace * today.hours) / full_bin
+        == (old part_bin + today.pace * today.hours) / full_bin
+      and result == today.hours
   }
 
-  if today.is_rainy or today.pace == 0 { return 0 }
+  // Ripe fruit on a dry day is always some work.
+  claim if not today.is_rainy and (old crops).any(crop => is_waiting(crop, today.day)) {
+    result >= min(1, today.hours)
+  }
+
+  if today.is_rainy { return 0 }
 
   work = part_bin + today.pace * today.hours
   picked = pick(edit crops, today.day, work / full_bin)
@@ -117,5 +123,5 @@ pub fn pick_for_day(edit crops: [Crop], edit part_bin: Size, today: Workday) -> 
 
   needed = max(picked * full_bin - part_bin, 0)
   part_bin = 0  // With the fruit gone, the rest of the last hour filled nothing.
-  needed.ceil_div(today.pace)
+  if needed == 0 { 0 } else { needed.ceil_div(today.pace) }  // Beginners' pace may be 0.
 }

@@ -45,7 +45,7 @@ data Workday { day: Int, is_rainy: Bool, hours: Size, pace: Size }
 // Picks hour by hour until the day or the ripe fruit runs out, and returns how many hours were
 // begun. `part_bin` is the work on a bin that isn't full yet, which is kept for the next day.
 fn pick_for_day(edit crops: [Crop], edit part_bin: Size, today: Workday) -> Size {
-  if today.is_rainy or today.pace == 0 { return 0 }
+  if today.is_rainy { return 0 }
 
   var hours: Size = 0
   while crops.any(crop => crop.has_ripe_fruit(today.day)) {
@@ -103,7 +103,7 @@ fn play_week(
   var worked_hours: Size = 0, part_bin: Size = 0
   for weekday in 0..7 {
     day = 7 * week + weekday
-    if weekday < terms.days_per_week {
+    if weekday < terms.days_per_week and jobs.any(job => job.is_filled(week)) {
       pace = jobs.sum(job => job.pace(orchard.pickers, week))
       today = Workday { day, is_rainy: season.is_rainy[day], hours: terms.hours_per_day, pace }
       hours = pick_for_day(edit crops, edit part_bin, today)

@@ -7,7 +7,7 @@ import ./crew_tree { CrewTree }
 import ./crop { Tally }
 import ./orchard { Orchard, full_bin }
 import ./outcome { Bill, Outcome, Week }
-import ./rows { Row, Whole, any_lane, greater, lane_count, lesser, row_of }
+import ./rows { Row, Whole, any_lane, greater, lane_count, lesser, row_by, row_of }
 import ./season { Season }
 import ./turnover { Census, Turnover }
 
@@ -113,7 +113,7 @@ inline fn Batch.play_week(
 
   first_day = number * rates.days_per_week
   var week = WeekRows {
-    pickers: zeros,
+    pickers: row_by(k => N.from_count(stayers[0][k])),
     hires: zeros,
     backlog: harvest.mornings[stride + first_day],
     part_bin: [-work_offset; lane_count],
@@ -147,7 +147,6 @@ inline fn Batch.play_week(
 
   var paid_hours = harvest.totals[number].paid_hours, hires = harvest.totals[number].hires
   for k in 0..lane_count {
-    week.pickers[k] = N.from_count(stayers[0][k])
     week.hires[k] = N.from_count(stayers[0][k] -% stayers[1][k])
     week.paid_hours[k] = greater(week.worked_hours[k], rates.guaranteed_hours)
     paid_hours[k] = week.pickers[k].mul_add(week.paid_hours[k], paid_hours[k])
@@ -198,6 +197,7 @@ inline fn find_paces<N: Whole>(
 const work_offset = 499.5
 const bins_per_work = 1.0 / full_bin
 
+// At a pace of 0 it's infinite, so the crew works the whole day.
 inline fn hours_begun<N: Whole>(work: N, pace: N) -> N { (work / pace).rounded_up() }
 
 inline fn WeekRows.pick_for_day(edit self, rates: Rates<N>, day: Day<N>, edit paces: Paces<N>) {
@@ -207,7 +207,7 @@ inline fn WeekRows.pick_for_day(edit self, rates: Rates<N>, day: Day<N>, edit pa
     ripe = @backlog[k] + day.ripening[k]
     work = pace.mul_add(day.dry_hours[k], @part_bin[k])
     capacity = work.rounded_product(bins_per_work)
-    is_out = work > @part_bin[k]
+    is_out = (day.dry_hours[k] > 0) & (@pickers[k] > 0)
     is_picking = is_out & (ripe > 0)
     work_to_finish = ripe.mul_add(full_bin, -work_offset - @part_bin[k])
     hours = lesser(hours_begun(work_to_finish, pace), day.dry_hours[k])

@@ -95,6 +95,13 @@ test "the lanes match the plain run when beginners learn on all seven days of a 
   expect_plain_results(orchard, [[2, 3, 3]], 1, 1)
 }
 
+test "the lanes match the plain run when beginners start at no speed, or never gain any" {
+  var orchard = samples.example()
+  orchard.pickers.starting_bins_per_hour = 0
+  orchard.pickers.full_bins_per_hour = each(0, 0.9)
+  expect_plain_results(orchard, [[0, 1, 1, 1, 0, 9, 9, 30, 0, 2]], 1, lane_count)
+}
+
 test "the lanes match the plain run when long and short windows nest, and fruit spoils" (
   seed: Int,
 ) {

@@ -232,13 +232,11 @@ inline fn play_day(
   }
 
   claim if can_pick and (old crops).any(it => is_waiting(it, day)) {
-    result > 0 and every at, it in intakes {
-      it.pace > (old intakes)[at].pace or it.pace == orchard.pickers.full_bins_per_hour.units
-    }
+    result > 0 and have_learned(orchard, old intakes, intakes)
   }
 
   terms = orchard.terms
-  if day % 7 >= terms.days_per_week { return 0 }
+  if day % 7 >= terms.days_per_week or intakes.sum(it => Int(it.pickers)) == 0 { return 0 }
 
   pace = intakes.sum(it => Int(it.pickers) * it.pace)
   proof pace_of_crew(intakes, orchard.pickers.starting_pace(), orchard.pickers.full_pace())
@@ -253,6 +251,7 @@ inline fn learn(orchard: Orchard, edit intakes: [Intake]) {
   proved require have_pace(orchard, intakes)
   claim have_pace(orchard, intakes)
   claim headcount_of(intakes) == headcount_of(old intakes)
+  claim have_learned(orchard, old intakes, intakes)
 
   (gain, full_pace) = (u16(orchard.pickers.daily_gain()), u16(orchard.pickers.full_pace()))
   for edit it in intakes { it.pace = min(it.pace + gain, full_pace) }

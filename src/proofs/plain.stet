@@ -28,6 +28,13 @@ spec fn have_pace(orchard: Orchard, intakes: [Intake]) -> Bool {
   }
 }
 
+// Every picker has got faster, or is at full speed.
+spec fn have_learned(orchard: Orchard, before: [Intake], after: [Intake]) -> Bool {
+  after.size == before.size and every at, it in after {
+    it.pace > before[at].pace or it.pace == orchard.pickers.full_bins_per_hour.units
+  }
+}
+
 spec fn InSeason.suits(self, crops: [Crop]) -> Bool {
   @start <= @end <= crops.size
     and @longest_window >= 0
