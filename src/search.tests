@@ -19,6 +19,14 @@ test "it stops at the beds, and hires nobody for fruit that costs more to pick t
   ]
 }
 
+test "it hires for dear fruit that only a large crew gets to" {
+  // The juice apples spoil first, and keep 20 pickers busy at a loss. Two more save the others.
+  var orchard = steady(10, [block(800, 21, 26, 1), block(80, 21, 27, 150)])
+  orchard.beds = 25
+  expect propose(Simulator(orchard, 1, 1)).plans[0]
+    == Plan { name: "balanced", crew: [0, 0, 0, 22, 0, 0, 0, 0, 0, 0] }
+}
+
 test "of crews that cost the same, it proposes the smallest" {
   var orchard = steady(1, [block(120, 0, 6)])
   orchard.plans.push(Plan { name: "five for 24 hours", crew: [5] })
