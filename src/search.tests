@@ -1,3 +1,5 @@
+import sim
+import ./orchard { Price }
 import ./plain_search
 import ./samples { any_crew, any_orchard, block, steady }
 
@@ -44,6 +46,44 @@ test "on a small orchard with luck in it, no plan at all is cheaper" {
   for code in 0..7 * 7 * 7 {
     crew: Crew = [code / 49, code / 7 % 7, code % 7]
     expect simulator.bill(crew).total() >= found
+  }
+}
+
+// In some weeks, worthless fruit has to be picked before the rest. A picker fills 40 bins for 400,
+// so the right crew clears the week's fruit if that's worth the wages, and is otherwise nobody.
+// The fruit is worth over twice the wages or under half, since the search can miss a closer call.
+test "it finds the cheapest plan, whatever fruit stands in the way of the rest" (seed: Int) {
+  var orchard = steady(1 + Sim.below(8), [block(1, -9, -9)]), expected = Crew()
+  orchard.beds = 2 + Sim.below(sim.one_of([10, 100]))
+  orchard.terms.guaranteed_hours = 40
+  for week in 0..orchard.weeks() {
+    if Sim.below(2) == 0 {
+      expected.push(0)
+      continue
+    }
+
+    needed = 2 + Sim.below(orchard.beds - 1)
+    for_the_rest = 1 + Sim.below(needed - 1)
+    percent_of_wages = sim.one_of([Sim.below(50), 201 + Sim.below(400)])
+    value = Price.units(10 * percent_of_wages * needed / for_the_rest)
+    orchard.blocks.push(block(40 * (needed - for_the_rest), 7 * week, 7 * week + 5, 0))
+    orchard.blocks.push(block(40 * for_the_rest, 7 * week, 7 * week + 6, value))
+    expected.push(if percent_of_wages > 100 { needed } else { 0 })
+  }
+
+  expect propose(Simulator(orchard, seed, 1)).plans[0] == Plan { name: "balanced", crew: expected }
+}
+
+test "no other plan is cheaper than a stance's own, at its price of fruit" (seed: Int) {
+  var orchard = any_orchard(most_weeks: 6)
+  orchard.beds = Sim.below(40)
+  simulator = Simulator(orchard, seed, 2)
+  plans = propose(simulator).plans
+  bills = simulator.bills(plans.map(plan => plan.crew))
+  for at, plan in plans {
+    percent = Stance.from_name(plan.name)?.fruit_percent else panic("it's named for its stance")
+    costs = bills.map(bill => percent * bill.lost_fruit + 100 * (bill.wages + bill.hiring))
+    expect costs.min() == costs[at]
   }
 }
 
