@@ -100,16 +100,18 @@ of the tables, are only tested. No proof rules out a panic.
   Each of the three limits on an F32 is tried at its edge, and a bill with everything at its limit.
 - Reading the file, the odds of the draws, learning and turnover, hiring costs, the bad year, the
   other weekly averages, and which hours are the sure ones.
-- How good the search's plans are. It climbs from good plans to better ones, so it can miss the very
-  cheapest.
+- How good the search's plans are. It climbs from good plans to better ones, by small changes and
+  large ones, so it can miss the very cheapest. On 4,500 generated orchards, slower searches saved
+  over 1% on about one in ninety, and 7% at most. It starts from your own plans too, so add any that
+  you think it has missed.
 
 ## Speed
-On four cores with AVX-512, the example takes 0.04 s. [examples/large.json](examples/large.json) has
-100 blocks, 14 weeks and about 300 pickers. Its 2,000 seasons take about 0.45 s and 21 MB, or 0.9 s
-with AVX2.
+On four cores with AVX-512, the example takes 0.07 s. [examples/large.json](examples/large.json) has
+100 blocks, 14 weeks and about 300 pickers. Its 2,000 seasons take about 0.75 s and 21 MB, and
+about twice as long with AVX2.
 
 The time grows with the seasons and the cube of the weeks, and less with the crew. A whole year with
-1,000 blocks and 5,000 beds takes 8 s for 64 seasons. Memory grows with the seasons, and is higher
+1,000 blocks and 5,000 beds takes 7 s for 64 seasons. Memory grows with the seasons, and is higher
 if there are thousands of beds or the windows differ greatly in length. For a quicker, rougher
 answer, lower `--seasons`.
 
@@ -127,6 +129,6 @@ rules, and `lanes` is their vector version, with these to help it:
 chooses one by the `summary` of its `ledger`. `report` lays out the tables. `diary` and src/proofs/
 are only for the prover.
 
-hourly.tests and plain_search.tests keep the season and the search as they were before tuning, for
-the tests to compare with. A small edit to `lanes` can stop its day from being vectorized, with no
+hourly.tests and plain_search.tests keep the season and the search without their tuning, for the
+tests to compare with. A small edit to `lanes` can stop its day from being vectorized, with no
 warning, so time both the large example and one with 5,000 beds afterward.

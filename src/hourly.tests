@@ -1,4 +1,4 @@
-// The plain run as it was before tuning: a picker at a time and an hour at a time, over all blocks.
+// The plain run without its tuning: a picker at a time and an hour at a time, over all blocks.
 // Both plain.stet and the lanes are tested against it.
 import ./crop { Tally }
 import ./orchard { Bins, Headcount, Orchard, Pickers, full_bin }

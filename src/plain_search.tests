@@ -1,5 +1,5 @@
-// The search as it was before tuning, which bills one crew at a time. search.stet has to propose
-// the same plans.
+// The search without its tuning, which bills one crew at a time. search.stet has to propose the
+// same plans.
 import ./orchard { Headcount, Plan }
 import ./outcome { Bill }
 import ./simulator { Simulator }
@@ -19,10 +19,19 @@ type Search { simulator: read Simulator, bills: Map<Crew, Bill> }
 pub fn propose(simulator: Simulator) -> List<Plan> {
   given = simulator.orchard.plans
   var search = Search { simulator, bills: Map() }, plans = List<Plan>()
-  var starts = search.starting_crews()
-  for stance in Stance.all {
-    crew = search.climb(stance, starts)
-    starts.push(crew)
+  var starts = search.starting_crews(), found = Map<Stance, Crew>(), is_settled = false
+  while not is_settled {
+    is_settled = true
+    for stance in Stance.all {
+      start = search.best_of(stance, starts).crew
+      if found.get(stance) == start { continue }
+      found[stance] = search.climb_and_leap(stance, start)
+      starts.push(found[stance])
+      is_settled = false
+    }
+  }
+
+  for stance, crew in found {
     if given.all(plan => plan.crew != crew) and plans.all(plan => plan.crew != crew) {
       plans.push(Plan { name: stance.name, crew })
     }
@@ -65,11 +74,30 @@ fn Search.keep_if_better(edit self, stance: Stance, crew: Crew, edit best: Best)
   true
 }
 
-// Improves on the best of `starts` in ever smaller steps, until no change of one picker helps.
-fn Search.climb(edit self, stance: Stance, starts: [Crew]) -> Crew {
+fn Search.best_of(edit self, stance: Stance, starts: [Crew]) -> Best {
   var best = Best { crew: starts[0], score: @score(stance, starts[0]) }
   for crew in starts { _ = @keep_if_better(stance, crew, edit best) }
+  best
+}
 
+// Climbs, and then again whenever a run of all the beds, or half of them and so on, helps.
+fn Search.climb_and_leap(edit self, stance: Stance, start: Crew) -> Crew {
+  var best = @best_of(stance, [@climb(stance, start)]), step: Int = @simulator.orchard.beds
+  runs = all_moves(start.size).filter(move => move.sum() != 0)
+  while step > max((best.crew.max() else 0) / 4, 1) {
+    if not @try_moves(stance, runs, step, edit best).is_empty() {
+      return @climb_and_leap(stance, best.crew)
+    }
+
+    step /= 2
+  }
+
+  best.crew
+}
+
+// Improves on `start` in ever smaller steps, until no change of one picker helps.
+fn Search.climb(edit self, stance: Stance, start: Crew) -> Crew {
+  var best = Best { crew: start, score: @score(stance, start) }
   moves = all_moves(best.crew.size)
   var step = max((best.crew.max() else 0) / 4, 1)
   loop {

@@ -35,9 +35,9 @@ pub fn propose(simulator: Simulator) -> Proposal {
   given = simulator.orchard.plans
   var search = Search { simulator, bills: Map() }, plans = List<Plan>()
   var starts = search.starting_crews()
+  search.add_peaks(edit starts)
   for stance in Stance.all {
-    crew = search.climb(stance, starts)
-    starts.push(crew)
+    crew = search.best_of(stance, starts).crew
     if given.all(plan => plan.crew != crew) and plans.all(plan => plan.crew != crew) {
       plans.push(Plan { name: stance.name, crew })
     }
@@ -55,10 +55,11 @@ pub fn prepare(orchard: Orchard, seed: Int, count: SeasonCount) -> Simulator {
 
   trial = Simulator(orchard, seed, trial_seasons)
   var search = Search { simulator: trial, bills: Map() }
-  crew = search.climb(:lean, search.starting_crews(), most_sweeps: 2)
+  var best = search.best_of(:lean, search.starting_crews())
+  search.climb(:lean, edit best, most_sweeps: 2)
 
   // A slightly smaller crew also shows where this one comes close to losing fruit.
-  Simulator(orchard, seed, count, likely_crew: crew.map(size => Headcount(size * 9 / 10)))
+  Simulator(orchard, seed, count, likely_crew: best.crew.map(size => Headcount(size * 9 / 10)))
 }
 
 // The grower's plans cut down to the beds, and level crews from a full house down to nobody.
@@ -103,27 +104,72 @@ fn Search.keep_if_better(self, stance: Stance, crew: Crew, edit best: Best) -> B
   true
 }
 
-// Improves on the best of `starts` in ever smaller steps, until no change of one picker helps.
-fn Search.climb(edit self, stance: Stance, starts: [Crew], most_sweeps: Size? = none) -> Crew {
-  proved require every crew in starts { fits(crew, @simulator.orchard.beds) }
-  claim fits(result, @simulator.orchard.beds)
+fn Search.best_of(edit self, stance: Stance, crews: [Crew]) -> Best {
+  proved require every crew in crews { fits(crew, @simulator.orchard.beds) }
+  claim fits(result.crew, @simulator.orchard.beds)
 
-  for chunk in starts.chunks(max_lookahead) {
+  for chunk in crews.chunks(max_lookahead) {
     @add_bills(chunk.filter(crew => not @is_billed(crew)))
   }
 
-  var best = Best { crew: starts[0], score: @score(stance, starts[0]) }
-  for crew in starts { _ = @keep_if_better(stance, crew, edit best) }
+  var best = Best { crew: crews[0], score: @score(stance, crews[0]) }
+  for crew in crews { _ = @keep_if_better(stance, crew, edit best) }
+  best
+}
+
+// Adds each stance's best crew. A stance starts again if another finds a crew that beats its own.
+fn Search.add_peaks(edit self, edit crews: List<Crew>) {
+  proved require every crew in crews { fits(crew, @simulator.orchard.beds) }
+  claim every crew in crews { fits(crew, @simulator.orchard.beds) }
+
+  var peaks = Map<Stance, Score>()
+  loop {
+    known = crews.size
+    for stance in Stance.all {
+      var best = @best_of(stance, crews)
+      if peaks.get(stance) == best.score { continue }
+      @climb(stance, edit best)
+      while @leap(stance, edit best) { @climb(stance, edit best) }
+      peaks[stance] = best.score
+      crews.push(best.crew)
+    }
+
+    if crews.size == known { return }
+  }
+}
+
+// Cheap fruit that spoils first stands between a crew and dear fruit, so a large change may pay
+// where every small one loses. This tries larger steps than a climb's, and says if any helped.
+fn Search.leap(edit self, stance: Stance, edit best: Best) -> Bool {
+  proved require fits(best.crew, @simulator.orchard.beds)
+  claim fits(best.crew, @simulator.orchard.beds)
+
+  runs = all_moves(best.crew.size).filter(move => move.kind is :run)
+  var step: Int = @simulator.orchard.beds
+  while step > first_step(best.crew) {
+    if not @try_moves(stance, runs, step, edit best).is_empty() { return true }
+    step /= 2
+  }
+
+  false
+}
+
+fn first_step(crew: Crew) -> Int { max((crew.max() else 0) / 4, 1) }
+
+// Improves on `best` in ever smaller steps, until no change of one picker helps.
+fn Search.climb(edit self, stance: Stance, edit best: Best, most_sweeps: Size? = none) {
+  proved require fits(best.crew, @simulator.orchard.beds)
+  claim fits(best.crew, @simulator.orchard.beds)
 
   moves = all_moves(best.crew.size)
-  var step = max((best.crew.max() else 0) / 4, 1), sweeps = 0
+  var step = first_step(best.crew), sweeps = 0
   loop {
     // Few moves help, and those tend to help again, so they're retried before all the others are.
     var helpful = @try_moves(stance, moves, step, edit best)
-    if step == 1 and helpful.is_empty() { return best.crew }
+    if step == 1 and helpful.is_empty() { return }
     while not helpful.is_empty() { helpful = @try_moves(stance, helpful, step, edit best) }
     sweeps += 1
-    if sweeps == most_sweeps { return best.crew }
+    if sweeps == most_sweeps { return }
     step = max(step / 2, 1)
   }
 }
