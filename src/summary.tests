@@ -28,6 +28,19 @@ test "costs are averaged, with guaranteed hours paid and unpicked fruit lost" {
   expect summary.weeks[0].worked_hours == 10
 }
 
+test "losses that are too small to show in any block still add up in the bins lost" {
+  // One season in 25 loses a bin from each of 1,000 blocks.
+  orchard = steady(1, List.filled(1000, block(5, 0, 5)))
+  var sums = Ledger(orchard)
+  for number in 0..25 {
+    tally = if number == 0 { Tally { picked: 4, spoiled: 1 } } else { Tally { picked: 5 } }
+    sums.add(orchard, Outcome { blocks: List.filled(1000, tally), weeks: [week(2, 30)] })
+  }
+
+  summary = Summary(orchard, Plan { name: "pair", crew: [2] }, sums)
+  expect summary.lost_bins() == 40 and summary.lost_fruit == 4000
+}
+
 test "nine seasons in ten reach the reliable hours, and stay within the bad year's cost" {
   summary = summarize(List.filled_by(20, number => {
     Outcome { blocks: [Tally { picked: 10 }], weeks: [week(1, 21 + number * 7 % 20)] }
