@@ -65,9 +65,13 @@ spec fn is_average(block: BlockSummary, sum: Tally, season_count: Int) -> Bool {
     and (block.on_tree.units * season_count - 10 * sum.on_tree).abs() < season_count
 }
 
-// The filled jobs are the seasons' true average, to the nearest tenth.
+// The figure is the seasons' true average, to the nearest tenth.
+spec fn is_nearest_tenth(figure: Tenths, total: Int, season_count: Int) -> Bool {
+  2 * (figure.units * season_count - 10 * total).abs() <= season_count
+}
+
 spec fn shows_pickers(week: WeekSummary, sum: WeekLedger, season_count: Int) -> Bool {
-  2 * (week.pickers.units * season_count - 10 * sum.pickers).abs() <= season_count
+  is_nearest_tenth(week.pickers, sum.pickers, season_count)
 }
 
 pub fn Summary.new(orchard: Orchard, plan: Plan, ledger: Ledger) -> Summary {
@@ -78,6 +82,12 @@ pub fn Summary.new(orchard: Orchard, plan: Plan, ledger: Ledger) -> Summary {
   claim is_mean(result.lost_fruit, ledger.bill.lost_fruit, ledger.season_count())
   claim is_mean(result.hiring, ledger.bill.hiring, ledger.season_count())
   claim is_mean(result.wages, ledger.bill.wages, ledger.season_count())
+  claim is_nearest_tenth(
+    result.lost_bins(),
+    ledger.blocks.sum(tally => tally.spoiled + tally.on_tree),
+    ledger.season_count(),
+  )
+
   claim every at, block in result.blocks {
     is_average(block, ledger.blocks[at], ledger.season_count())
   }
