@@ -39,3 +39,4 @@
 - If plans tie on both cost and sure hours, the first listed is recommended.
 - Plans are compared to the cent. Each amount is printed rounded to a whole unit, so a total can
   differ from the sum of its columns by one.
+- The bins lost are rounded once, so they can differ from the sum of the blocks' rounded figures.

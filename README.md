@@ -12,11 +12,11 @@ The first run's report has this table. It goes on to each plan's jobs by week, a
 recommended plan by week and by block.
 
     Plan         Beds  Bins lost  Fruit lost    Wages  Hiring    Total  Bad year  Sure hours
-    last year      20      891.5     204,224  119,707  15,143  339,074   498,134        32.9
-    extra cabin    40       66.3      17,333  168,729  29,072  215,133   264,287        28.5  too few beds
+    last year      20      891.6     204,224  119,707  15,143  339,074   498,134        32.9
+    extra cabin    40       66.2      17,333  168,729  29,072  215,133   264,287        28.5  too few beds
     balanced       30       97.2      23,288  155,330  22,618  201,236   261,758        30.4  recommended
-    lean           28      162.2      38,822  146,778  20,950  206,550   288,012        31.5
-    cautious       34       58.7      14,006  166,032  25,516  205,553   247,213        29.1
+    lean           28      162.4      38,822  146,778  20,950  206,550   288,012        31.5
+    cautious       34       58.8      14,006  166,032  25,516  205,553   247,213        29.1
 
 The first two plans are the grower's. The program searches for the others: `balanced` aims at the
 lowest total, and `lean` and `cautious` price lost fruit at half and at twice its value. All play
@@ -74,7 +74,8 @@ are about that. The SIMD lanes, which the search goes by, are checked against it
 
 **Proved of each plan's figures:**
 - They count as many seasons as were asked for, and each bin once in each. A block's three averages
-  add up to its crop, and each is within a tenth of a bin of the true one.
+  add up to its crop, and each is within a tenth of a bin of the true one. So are the bins lost
+  in all.
 - Lost fruit, wages and hiring are the averages of the seasons' bills, to the cent. The wages cover
   the guarantee for the jobs that are shown as filled, apart from rounding, and no sure hours are
   under it.

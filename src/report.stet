@@ -37,7 +37,7 @@ fn plan_table(orchard: Orchard, advice: Advice) -> Text {
   ]
 
   for at, it in advice.summaries {
-    var row: List<Text> = [it.plan.name, "{it.plan.beds_needed()}", "{it.lost_bins()}"]
+    var row: List<Text> = [it.plan.name, "{it.plan.beds_needed()}", "{it.lost_bins}"]
     for amount in [it.lost_fruit, it.wages, it.hiring, it.cost(), it.bad_year_cost] {
       row.push(whole(amount))
     }

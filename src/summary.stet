@@ -10,6 +10,7 @@ import ./outcome { guaranteed_wage }
 // The figures are averages, unless their names say otherwise.
 pub data Summary {
   plan: Plan,
+  lost_bins: Tenths,
   lost_fruit: Money,
   wages: Money,
   hiring: Money,
@@ -31,8 +32,6 @@ pub data WeekSummary {
 }
 
 pub fn Summary.cost(self) -> Money { @lost_fruit + @wages + @hiring }
-
-pub fn Summary.lost_bins(self) -> Tenths { @blocks.sum(block => block.spoiled + block.on_tree) }
 
 // Each block's picked, spoiled and unpicked bins add up to its crop.
 pub spec fn Summary.counts_every_bin(self, orchard: Orchard) -> Bool {
@@ -83,7 +82,7 @@ pub fn Summary.new(orchard: Orchard, plan: Plan, ledger: Ledger) -> Summary {
   claim is_mean(result.hiring, ledger.bill.hiring, ledger.season_count())
   claim is_mean(result.wages, ledger.bill.wages, ledger.season_count())
   claim is_nearest_tenth(
-    result.lost_bins(),
+    result.lost_bins,
     ledger.blocks.sum(tally => tally.spoiled + tally.on_tree),
     ledger.season_count(),
   )
@@ -113,6 +112,7 @@ pub fn Summary.new(orchard: Orchard, plan: Plan, ledger: Ledger) -> Summary {
   )
   Summary {
     plan,
+    lost_bins: mean(ledger.blocks.sum(tally => tally.spoiled + tally.on_tree), count),
     lost_fruit: mean_money(ledger.bill.lost_fruit, count),
     wages,
     hiring: mean_money(ledger.bill.hiring, count),

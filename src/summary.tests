@@ -38,7 +38,7 @@ test "losses that are too small to show in any block still add up in the bins lo
   }
 
   summary = Summary(orchard, Plan { name: "pair", crew: [2] }, sums)
-  expect summary.lost_bins() == 40 and summary.lost_fruit == 4000
+  expect summary.lost_bins == 40 and summary.lost_fruit == 4000
 }
 
 test "nine seasons in ten reach the reliable hours, and stay within the bad year's cost" {

@@ -1,11 +1,11 @@
 72,535 bins to pick, with 350 beds. Figures are averages over 2,000 seasons.
 
 Plan        Beds  Bins lost  Fruit lost      Wages   Hiring      Total   Bad year  Sure hours
-last year    240     9233.5   2,861,194  1,551,610  183,942  4,596,747  6,943,187        33.9
+last year    240     9233.0   2,861,194  1,551,610  183,942  4,596,747  6,943,187        33.9
 full house   350     1926.3     590,066  1,839,212  262,592  2,691,870  3,873,655        31.5
-balanced     305      490.7     146,486  1,937,194  243,897  2,327,578  2,455,632        30.7  recommended
-lean         286      883.0     264,323  1,868,433  228,136  2,360,892  2,994,684        31.7
-cautious     329      285.3      84,961  2,003,627  262,628  2,351,216  2,400,224        29.6
+balanced     305      490.4     146,486  1,937,194  243,897  2,327,578  2,455,632        30.7  recommended
+lean         286      882.9     264,323  1,868,433  228,136  2,360,892  2,994,684        31.7
+cautious     329      285.2      84,961  2,003,627  262,628  2,351,216  2,400,224        29.6
 
 Bad year: nine seasons in ten cost no more than this in total.
 Sure hours: in nine seasons in ten, a picker's average week pays at least this many hours.
