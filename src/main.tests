@@ -34,6 +34,16 @@ test "a name can't send codes to the terminal" with scenarios {
   })
 }
 
+test "a plan that's kept from an earlier report isn't taken for the search's" with scenarios {
+  with_tool(() => {
+    source = small_orchard.replace(`"pair"`, `"balanced"`).replace("[3, 0]", "[1, 0]")
+    scenarios.write_file("in", source)
+    output = run_command("in --seasons 1").stdout
+    expect output.contains("Week of     balanced  trio  crowd  balanced (2)\n")
+    expect output.contains("Recommended: balanced (2)\n")
+  })
+}
+
 test "there has to be a season to play, on dates that exist" with scenarios {
   with_tool(() => {
     scenarios.write_file("in", small_orchard)
