@@ -1,5 +1,6 @@
 // These tests run the real main on a simulated machine.
 import json
+import sim
 import server/scenarios { CommandResult, run_command }
 import ./orchard { Plan }
 import ./samples { any_crew, any_orchard }
@@ -64,5 +65,35 @@ test "any orchard gets one recommendation, and the jobs that are printed fit its
     for row in week_table.lines()[2..2 + orchard.weeks()] {
       expect row.words().get(1)?.to_int() is some(jobs) and jobs <= orchard.beds
     }
+  })
+}
+
+test "whatever the plans are called, the recommended name heads just its own jobs" (seed: u32)
+    with scenarios {
+  var orchard = any_orchard()
+  for _ in 0..Sim.below(5) {
+    name: Text = sim.one_of(["balanced", "lean", "cautious", "mine", "mine ", "mine (2)"])
+    orchard.plans.push(Plan { name, crew: any_crew(orchard) })
+  }
+
+  with_tool(() => {
+    output = run_command("- --seasons 2 --seed {seed}", input: json.encode(orchard)).stdout
+    plan_rows = table_after(output, "Sure hours\n")
+    crew_rows = table_after(output, "Jobs in each plan\n")
+    week_rows = table_after(output, "Recommended: ")
+    names = crew_rows[0][1..]
+    expect Set.of(names).size == names.size and plan_rows.map(row => row[0]) == names
+
+    at = names.find(week_rows[0][0]) else panic("the recommended plan has no column")
+    expect plan_rows[at].last() == "recommended"
+    expect crew_rows[1..].map(row => row[1 + at]) == week_rows[2..].map(row => row[1])
+  })
+}
+
+// The cells of each line from just after `start` to the next blank one.
+fn table_after(output: Str, start: Str) -> List<List<Text>> {
+  rest = output.cut_text(start).1 else panic("the report has no {start}")
+  rest.cut_text("\n\n").0.lines().map(line => {
+    line.split_text("  ").filter(cell => not cell.is_blank()).map(cell => Text(cell.trim()))
   })
 }
