@@ -36,6 +36,7 @@
   they go to beginners.
 - Every job needs a bed, even while it waits for a replacement.
 - A plan that the search finds is left out if it's the same as one that's already listed.
+- A plan with the name of an earlier one, apart from case, is shown with a number: `balanced (2)`.
 - If plans tie on both cost and sure hours, the first listed is recommended.
 - Plans are compared to the cent. Each amount is printed rounded to a whole unit, so a total can
   differ from the sum of its columns by one.

@@ -15,20 +15,38 @@ pub fn render(orchard: Orchard, advice: Advice, season_count: Int) -> Text {
   bins = orchard.blocks.sum(block => block.bins).with_noun("bin", "bins")
   beds = orchard.beds.with_noun("bed", "beds")
   seasons = season_count.with_noun("season", "seasons")
-  best = advice.summaries[advice.recommended else panic("the search's plans fit the beds")]
+  names = distinct_names(advice.summaries)
+  chosen = advice.recommended else panic("the search's plans fit the beds")
+  best = advice.summaries[chosen]
   sections: List<Text> = [
     "{bins} to pick, with {beds}. Figures are averages over {seasons}.\n",
-    plan_table(orchard, advice),
+    plan_table(orchard, advice, names),
     legend,
-    "Jobs in each plan\n" + crew_table(orchard, advice.summaries),
-    "Recommended: {printf.replace_control_chars(best.plan.name)}\n" + week_table(orchard, best),
+    "Jobs in each plan\n" + crew_table(orchard, advice.summaries, names),
+    "Recommended: {printf.replace_control_chars(names[chosen])}\n" + week_table(orchard, best),
     block_table(orchard, best),
   ]
 
   sections.join("\n")
 }
 
-fn plan_table(orchard: Orchard, advice: Advice) -> Text {
+// A name that an earlier plan has gets a number after it.
+fn distinct_names(summaries: [Summary]) -> List<Text> {
+  var taken = Set<Text>(), names = List<Text>()
+  for it in summaries {
+    var name = it.plan.name, number = 1
+    while not taken.add(unicode.name_key(name)) {
+      number += 1
+      name = "{unicode.trim(it.plan.name)} ({number})"
+    }
+
+    names.push(name)
+  }
+
+  names
+}
+
+fn plan_table(orchard: Orchard, advice: Advice, names: [Text]) -> Text {
   var rows: List<List<Text>> = [
     [
       "Plan", "Beds", "Bins lost", "Fruit lost", "Wages", "Hiring", "Total", "Bad year",
@@ -37,7 +55,7 @@ fn plan_table(orchard: Orchard, advice: Advice) -> Text {
   ]
 
   for at, it in advice.summaries {
-    var row: List<Text> = [it.plan.name, "{it.plan.beds_needed()}", "{it.lost_bins}"]
+    var row: List<Text> = [names[at], "{it.plan.beds_needed()}", "{it.lost_bins}"]
     for amount in [it.lost_fruit, it.wages, it.hiring, it.cost(), it.bad_year_cost] {
       row.push(whole(amount))
     }
@@ -51,9 +69,9 @@ fn plan_table(orchard: Orchard, advice: Advice) -> Text {
   lay_out(rows)
 }
 
-fn crew_table(orchard: Orchard, summaries: [Summary]) -> Text {
+fn crew_table(orchard: Orchard, summaries: [Summary], names: [Text]) -> Text {
   var heading: List<Text> = ["Week of"]
-  for it in summaries { heading.push(it.plan.name) }
+  heading.extend(names)
 
   var rows: List<List<Text>> = [heading]
   for week in 0..orchard.weeks() {
