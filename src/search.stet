@@ -51,6 +51,8 @@ const trial_seasons = 64
 // A simulator that's laid out for the crews that the search is likely to try. With enough seasons,
 // it pays to find those by a rough climb on a few.
 pub fn prepare(orchard: Orchard, seed: Int, count: SeasonCount) -> Simulator {
+  claim result.season_count() == count
+
   if count < 8 * trial_seasons { return Simulator(orchard, seed, count) }
 
   trial = Simulator(orchard, seed, trial_seasons)
