@@ -9,6 +9,17 @@
   better of the two for a picker: a busy week never makes up for a wet one.
 - **Is fruit that's still on the tree after the last week lost?** It's counted apart from spoiled
   fruit, but priced as lost, since nobody is left to pick it.
+- **May the crew skip a block that isn't worth picking?** It may not: it always goes to the block
+  that spoils first. With 20 beds, and 2,000 bins of juice apples that spoil a day before 300 of
+  Honeycrisp, it never gets to the Honeycrisp, so the advice is to hire nobody and lose 164,000.
+  Skipping the juice would cost about 39,500 in all. For now, leave such a block out of the file.
+- **When a crew shrinks, should its empty jobs end first?** The newest jobs end, filled or not, so a
+  trained picker can be let go in the week that a replacement is hired. The example's recommended
+  plan drops eight jobs in the week of 18 October, and still hires 0.8 pickers. Ending the empty jobs
+  first would make shrinking plans a little cheaper.
+- **Whose hours are a plan's sure hours?** They're the whole crew's average, so busy weeks count for
+  more. With jobs of 1, 1, 1 and 50, they can be 38.8 when the picker who stays all four weeks
+  averages 25. The other way is to show the job that does worst.
 
 ## Rules that must always hold
 1. Every bin is counted once: as picked, spoiled or still on the tree.
@@ -28,7 +39,8 @@
   and if it opens after they end, as still on the tree.
 - The whole crew works the same hours, and an hour that's begun is paid in full. There's no
   overtime rate or piece rate.
-- Only full bins count. Work on a part-filled bin is kept until the ripe fruit or the week runs out.
+- Only full bins count. Work on a part-filled bin goes to whichever block is picked next. It's
+  dropped at the end of the week, or of a dry working day that leaves no ripe fruit.
 - Any day that the crew works is a day of learning, even if it fills no bin. The daily gain is
   rounded up to a thousandth of a bin an hour.
 - Pickers quit only at the end of a week, so each has that week's whole guarantee.

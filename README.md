@@ -24,8 +24,9 @@ the same seasons, and the cheapest that fits the beds is recommended. Figures ar
 these two:
 
 - **Bad year:** nine seasons in ten cost no more than this in total.
-- **Sure hours:** in nine seasons in ten, a picker's average week pays at least this many hours. In
-  the table of weeks, it's for that week alone.
+- **Sure hours:** in nine seasons in ten, a picker's average week pays at least this many hours.
+  That's over the whole crew, so someone who is there for the quiet weeks may get less. In the table
+  of weeks, it's for that week alone.
 
 It exits with 2 for a wrong option or file, and with 3 if the report can't be written.
 
