@@ -15,8 +15,8 @@
   Skipping the juice would cost about 39,500 in all. For now, leave such a block out of the file.
 - **When a crew shrinks, should its empty jobs end first?** The newest jobs end, filled or not, so a
   trained picker can be let go in the week that a replacement is hired. The example's recommended
-  plan drops eight jobs in the week of 18 October, and still hires 0.8 pickers. Ending the empty jobs
-  first would make shrinking plans a little cheaper.
+  plan drops eight jobs in the week of 18 October, and still hires 0.8 pickers. Ending the empty
+  jobs first would make shrinking plans a little cheaper.
 - **Whose hours are a plan's sure hours?** They're the whole crew's average, so busy weeks count for
   more. With jobs of 1, 1, 1 and 50, they can be 38.8 when the picker who stays all four weeks
   averages 25. The other way is to show the job that does worst.

@@ -100,8 +100,8 @@ of the tables, are only tested. No proof rules out a panic.
 - That the lanes' floats stay exact and nothing wraps, since the prover can't show that a rounding
   is exact. Rounding work to bins is tried at every edge, and so is rounding it to hours in an F32.
   Each of the three limits on an F32 is tried at its edge, and a bill with everything at its limit.
-- Reading the file, the odds of the draws, learning and turnover, hiring costs, the bad year, the
-  other weekly averages, and which hours are the sure ones.
+- Reading the file, the odds of the draws, how fast pickers learn, turnover, hiring costs, the bad
+  year, the other weekly averages, and which hours are the sure ones.
 - How good the search's plans are. It climbs from good plans to better ones, by small changes and
   large ones, so it can miss the very cheapest. On 4,500 generated orchards, slower searches saved
   over 1% on about one in ninety, and 7% at most. It starts from your own plans too, so add any that
