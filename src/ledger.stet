@@ -11,13 +11,13 @@ pub data Ledger {
   weeks: List<WeekLedger>,
 }
 
-// The hours are over the seasons in which the week has any pickers.
 pub data WeekLedger {
+  staffed_seasons: Size = 0,  // those in which the week has any pickers
   pickers: Size = 0,
   hires: Size = 0,
   bins_picked: Size = 0,
   worked_hours: Size = 0,
-  paid_hours: List<u8> = [],
+  paid_hours: List<u8> = [],  // by season, with the guarantee for one that isn't staffed
 }
 
 // No bin has been dropped or doubled, and neither the wages nor any hours are under the guarantee.
@@ -30,7 +30,7 @@ pub spec fn Ledger.keeps_the_rules(self, orchard: Orchard) -> Bool {
     and @bill.wages >= @weeks.sum(week => week.pickers) * guaranteed_wage(orchard)
     and (every tenths in @weekly_hours { tenths >= 10 * guarantee })
     and every week in @weeks {
-      every hours in week.paid_hours { hours >= guarantee }
+      week.paid_hours.size == @costs.size and every hours in week.paid_hours { hours >= guarantee }
     }
 }
 
@@ -91,7 +91,12 @@ pub fn Ledger.add(edit self, orchard: Orchard, outcome: Outcome) {
     sum.pickers += week.pickers
     sum.hires += week.hires
     sum.bins_picked += week.bins_picked
-    if week.pickers == 0 { continue }
+    if week.pickers == 0 {
+      sum.paid_hours.push(u8(orchard.terms.guaranteed_hours))
+      continue
+    }
+
+    sum.staffed_seasons += 1
     sum.worked_hours += week.worked_hours
     sum.paid_hours.push(u8(week.paid_hours))
   }
@@ -120,6 +125,7 @@ pub fn Ledger.merge(edit self, orchard: Orchard, other: Ledger) {
     sum.pickers += week.pickers
     sum.hires += week.hires
     sum.bins_picked += week.bins_picked
+    sum.staffed_seasons += week.staffed_seasons
     sum.worked_hours += week.worked_hours
     sum.paid_hours.extend(week.paid_hours)
   }

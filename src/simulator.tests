@@ -1,10 +1,15 @@
 import sim
 import ./samples { any_large_crews, any_large_orchard, any_orchard, block, steady, stops }
 
+// Sorts the seasons, and keeps each one's weeks together.
 fn in_order(take sums: Ledger) -> Ledger {
+  seasons = List.filled_by(sums.season_count(), at => sums.weeks.map(week => week.paid_hours[at]))
+  for at, season in seasons.sorted() {
+    for week, hours in season { sums.weeks[week].paid_hours[at] = hours }
+  }
+
   sums.costs.sort()
   sums.weekly_hours.sort()
-  for edit week in sums.weeks { week.paid_hours.sort() }
   sums
 }
 

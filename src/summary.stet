@@ -173,12 +173,15 @@ fn summarize_week(week: WeekLedger, season_count: Size) -> WeekSummary {
     any it in week.paid_hours { it == hours }
   }
 
-  staffed = week.paid_hours.size
+  // The seasons that aren't staffed have the guarantee, so they sort first, and are left out.
+  staffed = week.staffed_seasons
+  var hours = week.paid_hours.map(it => u32(it))
+  numbers.sort_u32s(edit hours)
   WeekSummary {
     pickers: mean(week.pickers, season_count),
     hires: mean(week.hires, season_count),
     bins_picked: mean(week.bins_picked, season_count),
     worked_hours: if staffed == 0 { none } else { mean(week.worked_hours, staffed) },
-    reliable_hours: reliable(week.paid_hours.map(hours => u32(hours))),
+    reliable_hours: past_worst_tenth(hours.last_items(staffed)).map(it => Int(it)),
   }
 }

@@ -59,3 +59,12 @@ test "with nobody hired, there are no hours to count on" {
   expect summary.wages == 0 and summary.reliable_hours is none
   expect summary.weeks[0].reliable_hours is none and summary.weeks[0].worked_hours is none
 }
+
+test "a week's hours leave out the seasons in which none of its jobs is filled" {
+  summary = summarize(List.filled_by(20, number => {
+    staffed = if number % 2 == 0 { week(1, 40 - number) } else { week(0, 0) }
+    Outcome { blocks: [Tally { spoiled: 10 }], weeks: [staffed] }
+  }))
+
+  expect summary.weeks[0].reliable_hours == 24 and summary.weeks[0].worked_hours == 31
+}
