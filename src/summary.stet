@@ -125,7 +125,7 @@ pub fn Summary.new(orchard: Orchard, plan: Plan, ledger: Ledger) -> Summary {
   }
 }
 
-fn reliable(take hours: List<u32>) -> Int? {
+pub fn reliable(take hours: List<u32>) -> Int? {
   claim if result is some(found) {
     any it in old hours { it == found }
   }
