@@ -1,12 +1,15 @@
 // Compares the plans, and chooses one.
+import ./offers { jobs_in_week, offers_of }
 import ./orchard { Headcount, Plan }
 import ./outcome { Bill }
+import ./pay { Pay }
 import ./simulator { Simulator }
 import ./summary { Summary }
 
 pub type Advice {
   pub readonly summaries: List<Summary>,
   pub readonly recommended: Size?,  // none if no plan fits the beds
+  pub readonly offers: List<Pay>,   // the recommended plan's
 }
 
 // `search_bills` has what the search went by. Any that's for one of these plans is checked.
@@ -37,6 +40,15 @@ pub fn advise(
     }
   }
 
+  // In every week, the offers add up to the recommended plan's jobs. None pays under its guarantee.
+  claim if result.recommended is some(at) {
+    every week, headcount in plans[at].crew {
+      jobs_in_week(result.offers.map(it => it.offer), week) == headcount
+    }
+  }
+
+  claim every it in result.offers { it.keeps_the_guarantee(simulator.orchard) }
+
   ledgers = simulator.ledgers(plans.map(plan => plan.crew))
   for at, plan in plans {
     if search_bills.get(plan.crew) is some(bill) and bill != ledgers[at].bill {
@@ -46,7 +58,9 @@ pub fn advise(
 
   summaries = List.filled_by(plans.size, at => Summary(simulator.orchard, plans[at], ledgers[at]))
   recommended = choose(summaries.map(it => Merits(it)), simulator.orchard.beds)
-  Advice { summaries, recommended }
+  chosen = recommended else return Advice { summaries, recommended, offers: [] }
+  offers = offers_of(plans[chosen].crew).map(it => Pay(simulator.orchard, ledgers[chosen], it))
+  Advice { summaries, recommended, offers }
 }
 
 spec fn total_cents(summary: Summary) -> Int {

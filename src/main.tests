@@ -27,6 +27,25 @@ test "the whole report for an orchard that can be worked out by hand" with scena
   })
 }
 
+// The owner's own cases, each an orchard and its report.
+const reports = embed "../test/reports/"
+
+fn expect_report(name: Str, options: Str = "--seasons 3") {
+  files = Map.of(reports, ((path, bytes)) => (Text(path), bytes.utf8_lossy()))
+  with_tool(() => {
+    expect run_command("- {options}", input: files["{name}.json"])
+      == CommandResult { stdout: files["{name}.txt"] }
+  })
+}
+
+test "the report ends with the recommended plan's offers" with scenarios {
+  expect_report("four_offers")
+}
+
+test "rain sets an offer's sure pay apart from its guaranteed and average pay" with scenarios {
+  expect_report("rainy", options: "")
+}
+
 test "a name can't send codes to the terminal" with scenarios {
   with_tool(() => {
     scenarios.write_file("in", small_orchard.replace(`"name": "`, `"name": "\u001b[2J`))
@@ -88,6 +107,30 @@ test "whatever the plans are called, the recommended name heads just its own job
     expect plan_rows[at].last() == "recommended"
     expect crew_rows[1..].map(row => row[1 + at]) == week_rows[2..].map(row => row[1])
   })
+}
+
+test "the offers add up to each week's jobs, and pay at least their guarantee" (seed: u32)
+    with scenarios {
+  var orchard = any_orchard()
+  orchard.plans.push(Plan { name: "given", crew: any_crew(orchard) })
+  with_tool(() => {
+    output = run_command("- --seasons 2 --seed {seed}", input: json.encode(orchard)).stdout
+    offers = printed_offers(output)
+    for week in table_after(output, "Recommended: ")[2..] {
+      expect offers.filter(it => it[0] <= week[0] < it[1]).sum(it => number(it[3]))
+        == number(week[1])
+    }
+
+    for it in offers { expect number(it[4]) <= min(number(it[5]), number(it[6])) }
+  })
+}
+
+fn printed_offers(output: Str) -> List<List<Text>> {
+  if output.ends_with("\n\nOffers: none\n") { [] } else { table_after(output, "\n\nOffers, ")[2..] }
+}
+
+fn number(cell: Str) -> Int {
+  cell.replace(",", "").to_int() else panic("{cell} isn't a number")
 }
 
 // The cells of each line from just after `start` to the next blank one.

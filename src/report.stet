@@ -3,6 +3,7 @@ import printf
 import unicode
 import ./advice { Advice }
 import ./orchard { Money, Orchard }
+import ./pay { Pay }
 import ./summary { Summary }
 
 const legend = """
@@ -25,6 +26,7 @@ pub fn render(orchard: Orchard, advice: Advice, season_count: Int) -> Text {
     "Jobs in each plan\n" + crew_table(orchard, advice.summaries, names),
     "Recommended: {printf.replace_control_chars(names[chosen])}\n" + week_table(orchard, best),
     block_table(orchard, best),
+    offer_table(orchard, advice.offers),
   ]
 
   sections.join("\n")
@@ -113,6 +115,29 @@ fn block_table(orchard: Orchard, best: Summary) -> Text {
   lay_out(rows)
 }
 
+fn offer_table(orchard: Orchard, offers: [Pay]) -> Text {
+  if offers.is_empty() { return "Offers: none\n" }
+
+  var rows: List<List<Text>> = [
+    ["From", "Until", "Weeks", "Jobs", "Guaranteed pay", "Sure pay", "Average pay", "Sure hours"],
+  ]
+
+  for it in offers {
+    rows.push([
+      week_label(orchard, it.offer.first),
+      day_label(orchard, 7 * it.offer.last + 6),
+      "{it.offer.weeks()}",
+      "{it.offer.jobs}",
+      it.guaranteed.with_commas(),
+      it.sure.with_commas(),
+      it.average.with_commas(),
+      "{it.sure_hours}",
+    ])
+  }
+
+  "Offers, with the pay of one picker who stays throughout\n" + lay_out(rows)
+}
+
 // The first column has names, and the others have figures.
 fn lay_out(rows: [List<Text>]) -> Text {
   var alignments = List.filled(rows[0].size, unicode.Align.right)
@@ -120,9 +145,11 @@ fn lay_out(rows: [List<Text>]) -> Text {
   unicode.format_table(rows, alignments)
 }
 
-fn week_label(orchard: Orchard, week: Int) -> Text {
-  start = orchard.first_day.plus_days(7 * week) else panic("an Orchard's weeks all have dates")
-  "{start}"
+fn week_label(orchard: Orchard, week: Int) -> Text { day_label(orchard, 7 * week) }
+
+fn day_label(orchard: Orchard, day: Int) -> Text {
+  date = orchard.first_day.plus_days(day) else panic("an Orchard's weeks all have dates")
+  "{date}"
 }
 
 fn whole(amount: Money) -> Text { amount.to_int(:half_up).with_commas() }

@@ -1,6 +1,6 @@
 #!/bin/sh
 # Runs the built program on the large example. large.txt is the report from before any tuning, but
-# for its bins lost, which have been corrected since.
+# for its bins lost, which have been corrected since, and its offers, which came later.
 set -eu
 project=$(dirname "$0")/..
 

@@ -145,3 +145,14 @@ Block 97    568   560.1      7.9          0.0
 Block 98    230   226.9      3.0          0.1
 Block 99   1108  1087.5     20.5          0.0
 Block 100   965   932.7     32.3          0.0
+
+Offers, with the pay of one picker who stays throughout
+From             Until  Weeks  Jobs  Guaranteed pay  Sure pay  Average pay  Sure hours
+2027-08-09  2027-11-14     14    45           6,552     8,307        8,706        30.4
+2027-08-09  2027-11-07     13    30           6,084     7,819        8,229        30.8
+2027-08-23  2027-11-07     11   135           5,148     6,532        6,805        30.4
+2027-08-30  2027-11-07     10     7           4,680     5,928        6,176        30.4
+2027-09-06  2027-11-07      9     9           4,212     5,167        5,435        29.4
+2027-09-06  2027-10-31      8    19           3,744     4,680        4,949        30.0
+2027-09-06  2027-10-24      7    59           3,276     4,173        4,408        30.5
+2027-09-06  2027-10-17      6     1           2,808     3,588        3,865        30.6

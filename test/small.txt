@@ -21,3 +21,7 @@ Week of     Jobs  Filled  New hires  Bins picked  Hours worked  Sure hours
 Block  Bins  Picked  Spoiled  On the tree
 Gala    160   120.0     40.0          0.0
 Fuji     30     0.0      0.0         30.0
+
+Offers, with the pay of one picker who stays throughout
+From             Until  Weeks  Jobs  Guaranteed pay  Sure pay  Average pay  Sure hours
+2027-09-06  2027-09-12      1     3             200       400          400        40.0
