@@ -16,6 +16,16 @@ test "a file that's missing or wrong is refused" with scenarios {
   })
 }
 
+test "a shortest contract that's longer than the harvest is refused" with scenarios {
+  source = small_orchard.replace(`"terms": {`, `"terms": { "shortest_contract_weeks": 3,`)
+  with_tool(() => {
+    expect run_command("-", input: source.utf8_lossy()) == CommandResult {
+      exit_code: 2,
+      stderr: "crew: shortest_contract_weeks is more than the weeks in rain_percent_by_week\n",
+    }
+  })
+}
+
 // There's no luck here. A picker fills 40 bins in the first week, and the second is rained off.
 const small_orchard: [u8] = embed "../test/small.json"
 const small_report: [u8] = embed "../test/small.txt"

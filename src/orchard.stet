@@ -34,7 +34,9 @@ pub data Orchard {
   plans: List<Plan> = [],
 }
   where plans.all(plan => plan.crew.size == weather.rain_percent_by_week.size),
-    "each plan needs one crew size for each week in rain_percent_by_week"
+    "each plan needs one crew size for each week in rain_percent_by_week",
+    terms.shortest_contract_weeks <= weather.rain_percent_by_week.size,
+    "shortest_contract_weeks is more than the weeks in rain_percent_by_week"
 
 Orchard is Json
 
@@ -54,6 +56,9 @@ pub data Terms {
   guaranteed_hours: Int where 0 <= it <= 7 * 24,
   hourly_wage: Price,
   cost_per_hire: Price = 0,
+  // These defaults limit nothing, since no plan has more offers than weeks.
+  shortest_contract_weeks: Int where 1 <= it <= max_weeks = 1,
+  most_offers: Int where 1 <= it <= max_weeks = max_weeks,
 }
 
 pub data Pickers {

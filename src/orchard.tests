@@ -26,6 +26,23 @@ test "a mistake is refused with its place and its reason" {
     == `each plan needs one crew size for each week in rain_percent_by_week`
 }
 
+fn with_term(name: Str, value: Str) -> Text {
+  refusal(`"cost_per_hire"`, "\"{name}\": {value}, \"cost_per_hire\"")
+}
+
+test "a term that isn't a whole number from 1 to 52 is refused by its name" {
+  name = each("shortest_contract_weeks", "most_offers")
+  value = each("0", "53", "-1", "2.5", `"3"`, "null", "true", "[3]")
+  expect with_term(name, value).starts_with("\"terms.{name}\": ")
+}
+
+test "the shortest contract may be as long as the harvest, and no longer" {
+  expect with_term("shortest_contract_weeks", "10") == "accepted"
+  expect with_term("shortest_contract_weeks", "11")
+    == "shortest_contract_weeks is more than the weeks in rain_percent_by_week"
+  expect with_term("most_offers", each("1", "52")) == "accepted"
+}
+
 test "a damaged file is read or refused, without a panic" (position: u16, new_byte: u8?) {
   var source = copy example
   at = Int(position) % source.size
