@@ -1,6 +1,7 @@
 // Compares the plans, and chooses one.
+import ./faults { is_allowed }
 import ./offers { jobs_in_week, offers_of }
-import ./orchard { Headcount, Plan }
+import ./orchard { Headcount, Orchard, Plan }
 import ./outcome { Bill }
 import ./pay { Pay }
 import ./simulator { Simulator }
@@ -8,7 +9,7 @@ import ./summary { Summary }
 
 pub type Advice {
   pub readonly summaries: List<Summary>,
-  pub readonly recommended: Size?,  // none if no plan fits the beds
+  pub readonly recommended: Size?,  // none if no plan is allowed
   pub readonly offers: List<Pay>,   // the recommended plan's
 }
 
@@ -18,8 +19,6 @@ pub fn advise(
   plans: [Plan],
   search_bills: Map<List<Headcount>, Bill>,
 ) -> Advice {
-  spec beds = simulator.orchard.beds
-
   // Each plan is reported, with every bin counted once and the guarantee paid.
   claim result.summaries.size == plans.size
   claim every at, it in result.summaries {
@@ -33,9 +32,12 @@ pub fn advise(
     every headcount in result.summaries[at].plan.crew { headcount <= simulator.orchard.beds }
   }
 
-  // A plan is recommended if any fits, and none that fits is cheaper.
+  // It keeps both terms too.
+  claim if result.recommended is some(at) { is_allowed(simulator.orchard, plans[at].crew) }
+
+  // A plan is recommended if any is allowed, and none that's allowed is cheaper.
   claim every it in result.summaries {
-    if it.plan.crew.all(headcount => headcount <= beds) {
+    if is_allowed(simulator.orchard, it.plan.crew) {
       result.recommended is some(at) and total_cents(result.summaries[at]) <= total_cents(it)
     }
   }
@@ -57,7 +59,7 @@ pub fn advise(
   }
 
   summaries = List.filled_by(plans.size, at => Summary(simulator.orchard, plans[at], ledgers[at]))
-  recommended = choose(summaries.map(it => Merits(it)), simulator.orchard.beds)
+  recommended = choose(summaries.map(it => Merits(simulator.orchard, it)))
   chosen = recommended else return Advice { summaries, recommended, offers: [] }
   offers = offers_of(plans[chosen].crew).map(it => Pay(simulator.orchard, ledgers[chosen], it))
   Advice { summaries, recommended, offers }
@@ -68,24 +70,24 @@ spec fn total_cents(summary: Summary) -> Int {
 }
 
 // What the choice goes by: the cost in cents, and the hours to count on in tenths.
-type Merits { beds_needed: Int, cost: Int, hours: Int }
+type Merits { is_allowed: Bool, cost: Int, hours: Int }
 
-fn Merits.new(summary: Summary) -> Merits {
+fn Merits.new(orchard: Orchard, summary: Summary) -> Merits {
   Merits {
-    beds_needed: summary.plan.beds_needed(),
+    is_allowed: is_allowed(orchard, summary.plan.crew),
     cost: summary.cost().units,
     hours: summary.reliable_hours?.units else 0,
   }
 }
 
-fn choose(plans: [Merits], beds: Int) -> Size? {
-  claim (result is none) == every plan in plans { plan.beds_needed > beds }
-  claim if result is some(at) { at < plans.size and plans[at].beds_needed <= beds }
+fn choose(plans: [Merits]) -> Size? {
+  claim (result is none) == every plan in plans { not plan.is_allowed }
+  claim if result is some(at) { at < plans.size and plans[at].is_allowed }
 
-  // No plan that fits is cheaper, or as cheap with more hours to count on.
+  // No plan that's allowed is cheaper, or as cheap with more hours to count on.
   claim if result is some(at) {
     every plan in plans {
-      plan.beds_needed > beds
+      not plan.is_allowed
         or plan.cost > plans[at].cost
         or (plan.cost == plans[at].cost and plan.hours <= plans[at].hours)
     }
@@ -93,7 +95,7 @@ fn choose(plans: [Merits], beds: Int) -> Size? {
 
   var best: Size? = none
   for at, plan in plans {
-    if plan.beds_needed > beds { continue }
+    if not plan.is_allowed { continue }
     if best is some(leader) and not plan.beats(plans[leader]) { continue }
     best = at
   }

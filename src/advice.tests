@@ -15,9 +15,23 @@ test "a cheaper plan is passed over if it needs one bed too many in any week" {
   expect advise(simulator, [crowded], Map()).recommended is none
 }
 
+test "a cheaper plan is passed over if it breaks either term" {
+  var orchard = steady(2, [block(120, 0, 6), block(40, 7, 13)])
+  if each(true, false) {
+    orchard.terms.shortest_contract_weeks = 2
+  } else {
+    orchard.terms.most_offers = 1
+  }
+
+  plans = [Plan { name: "exact", crew: [3, 1] }, Plan { name: "level", crew: [3, 3] }]
+  advice = advise(Simulator(orchard, 1, 1), plans, Map())
+  expect advice.summaries[0].cost() < advice.summaries[1].cost()
+  expect advice.recommended == 1 and advice.offers.map(it => it.offer) == offers_of([3, 3])
+}
+
 test "a tie in cost goes to more hours, and then to the first plan" {
-  plans = [200, 300, 300].map(hours => Merits { beds_needed: 1, cost: 5, hours })
-  expect choose(plans, 1) == 1
+  plans = [200, 300, 300].map(hours => Merits { is_allowed: true, cost: 5, hours })
+  expect choose(plans) == 1
 }
 
 test "there's no advice if the search went by a bill that's a cent out" {

@@ -3,7 +3,7 @@ import json
 import sim
 import server/scenarios { CommandResult, run_command }
 import ./orchard { Plan }
-import ./samples { any_crew, any_orchard }
+import ./samples { any_crew, any_orchard, any_orchard_with_terms }
 
 fn with_tool(scene: fn()) { scenarios.run(main, autostart: false, scene) }
 
@@ -54,6 +54,10 @@ test "the report ends with the recommended plan's offers" with scenarios {
 
 test "rain sets an offer's sure pay apart from its guaranteed and average pay" with scenarios {
   expect_report("rainy", options: "")
+}
+
+test "quitting doesn't split a contract, and an empty week counts at the guarantee" with scenarios {
+  expect_report("empty_week")
 }
 
 test "a name can't send codes to the terminal" with scenarios {
@@ -119,9 +123,9 @@ test "whatever the plans are called, the recommended name heads just its own job
   })
 }
 
-test "the offers add up to each week's jobs, and pay at least their guarantee" (seed: u32)
+test "the offers keep the terms, add up to each week's jobs and pay their guarantee" (seed: u32)
     with scenarios {
-  var orchard = any_orchard()
+  var orchard = any_orchard_with_terms()
   orchard.plans.push(Plan { name: "given", crew: any_crew(orchard) })
   with_tool(() => {
     output = run_command("- --seasons 2 --seed {seed}", input: json.encode(orchard)).stdout
@@ -131,7 +135,11 @@ test "the offers add up to each week's jobs, and pay at least their guarantee" (
         == number(week[1])
     }
 
-    for it in offers { expect number(it[4]) <= min(number(it[5]), number(it[6])) }
+    expect output.count("  recommended\n") == 1 and offers.size <= orchard.terms.most_offers
+    for it in offers {
+      expect number(it[2]) >= orchard.terms.shortest_contract_weeks
+      expect number(it[4]) <= min(number(it[5]), number(it[6]))
+    }
   })
 }
 

@@ -2,6 +2,7 @@
 import printf
 import unicode
 import ./advice { Advice }
+import ./faults { faults_of }
 import ./orchard { Money, Orchard }
 import ./pay { Pay }
 import ./summary { Summary }
@@ -17,7 +18,7 @@ pub fn render(orchard: Orchard, advice: Advice, season_count: Int) -> Text {
   beds = orchard.beds.with_noun("bed", "beds")
   seasons = season_count.with_noun("season", "seasons")
   names = distinct_names(advice.summaries)
-  chosen = advice.recommended else panic("the search's plans fit the beds")
+  chosen = advice.recommended else panic("the search's plans are allowed")
   best = advice.summaries[chosen]
   sections: List<Text> = [
     "{bins} to pick, with {beds}. Figures are averages over {seasons}.\n",
@@ -64,7 +65,8 @@ fn plan_table(orchard: Orchard, advice: Advice, names: [Text]) -> Text {
 
     row.push(or_dash(it.reliable_hours))
     if advice.recommended == at { row.push("recommended") }
-    if it.plan.beds_needed() > orchard.beds { row.push("too few beds") }
+    faults = faults_of(orchard, it.plan.crew)
+    if not faults.is_empty() { row.push(faults.map(fault => fault.label).join(", ")) }
     rows.push(row)
   }
 

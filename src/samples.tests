@@ -81,6 +81,17 @@ pub fn any_orchard(most_weeks: Size = 4, most_blocks: Size = 5) -> Orchard {
   }
 }
 
+// The same, with either term, both or neither.
+pub fn any_orchard_with_terms(most_weeks: Size = 5) -> Orchard {
+  var orchard = any_orchard(most_weeks)
+  if Sim.below(3) > 0 {
+    orchard.terms.shortest_contract_weeks = 1 + Sim.below(orchard.weeks())
+  }
+
+  if Sim.below(3) > 0 { orchard.terms.most_offers = 1 + Sim.below(3) }
+  orchard
+}
+
 pub fn any_crew(orchard: Orchard) -> List<Headcount> {
   List.filled_by(orchard.weeks(), _ => Headcount(Sim.below(10)))
 }

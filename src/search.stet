@@ -1,4 +1,5 @@
 // Finds good hiring plans by hill climbing. It only proposes them: advice.stet does the choosing.
+import ./faults { is_allowed }
 import ./orchard { Headcount, Orchard, Plan }
 import ./outcome { Bill }
 import ./simulator { SeasonCount, Simulator }
@@ -27,17 +28,18 @@ pub data Proposal {
 }
 
 pub fn propose(simulator: Simulator) -> Proposal {
-  // They all fit the beds, and there's always a plan to recommend.
-  claim every plan in result.plans { fits(plan.crew, simulator.orchard.beds) }
+  // They're all allowed, and there's always a plan to recommend.
+  claim every plan in result.plans { is_allowed(simulator.orchard, plan.crew) }
   claim result.plans.size > 0
-    or any plan in simulator.orchard.plans { fits(plan.crew, simulator.orchard.beds) }
+    or any plan in simulator.orchard.plans { is_allowed(simulator.orchard, plan.crew) }
 
   given = simulator.orchard.plans
   var search = Search { simulator, bills: Map() }, plans = List<Plan>()
   var starts = search.starting_crews()
   search.add_peaks(edit starts)
+  allowed = starts.filter(crew => is_allowed(simulator.orchard, crew))
   for stance in Stance.all {
-    crew = search.best_of(stance, starts).crew
+    crew = search.best_of(stance, allowed).crew
     if given.all(plan => plan.crew != crew) and plans.all(plan => plan.crew != crew) {
       plans.push(Plan { name: stance.name, crew })
     }

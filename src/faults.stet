@@ -1,0 +1,44 @@
+// Decides which plans are allowed, and why the others aren't.
+import ./offers { is_contract, offers_of }
+import ./orchard { Headcount, Orchard }
+
+// They're in the order that the report gives them.
+pub table Fault   | label: Str {
+  too_few_beds    | "too few beds"
+  jobs_too_short  | "jobs too short"
+  too_many_offers | "too many offers"
+}
+
+pub fn faults_of(orchard: Orchard, crew: [Headcount]) -> List<Fault> {
+  claim result.has(:too_few_beds) == any headcount in crew { headcount > orchard.beds }
+  claim result.has(:jobs_too_short) == has_short_contract(orchard, crew)
+  claim result.has(:too_many_offers) == (offers_of(crew).size > orchard.terms.most_offers)
+
+  offers = offers_of(crew)
+  var faults = List<Fault>()
+  if crew.any(headcount => headcount > orchard.beds) { faults.push(:too_few_beds) }
+  if offers.any(offer => offer.weeks() < orchard.terms.shortest_contract_weeks) {
+    faults.push(:jobs_too_short)
+  }
+
+  if offers.size > orchard.terms.most_offers { faults.push(:too_many_offers) }
+  faults
+}
+
+pub fn is_allowed(orchard: Orchard, crew: [Headcount]) -> Bool {
+  claim result
+    == ((every headcount in crew { headcount <= orchard.beds })
+      and not has_short_contract(orchard, crew)
+      and offers_of(crew).size <= orchard.terms.most_offers)
+
+  // Hiring nobody always is.
+  claim if crew.all(headcount => headcount == 0) { result }
+
+  faults_of(orchard, crew).is_empty()
+}
+
+pub spec fn has_short_contract(orchard: Orchard, crew: [Headcount]) -> Bool {
+  any job: Int, first: Int, last: Int {
+    is_contract(crew, job, first, last) and last - first + 1 < orchard.terms.shortest_contract_weeks
+  }
+}
