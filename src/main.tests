@@ -60,6 +60,20 @@ test "quitting doesn't split a contract, and an empty week counts at the guarant
   expect_report("empty_week")
 }
 
+test "the search keeps people on when a cheaper plan's jobs are too short" with scenarios {
+  expect_report("shortest_contract")
+}
+
+test "the search finds the best single offer" with scenarios { expect_report("one_offer") }
+
+test "a plan is marked with each reason that it isn't allowed" with scenarios {
+  expect_report("both_terms")
+}
+
+test "there are no offers if no job is worth the shortest contract" with scenarios {
+  expect_report("nobody")
+}
+
 test "a name can't send codes to the terminal" with scenarios {
   with_tool(() => {
     scenarios.write_file("in", small_orchard.replace(`"name": "`, `"name": "\u001b[2J`))

@@ -90,6 +90,11 @@ pub fn Orchard.parse(source: [u8]) -> Orchard { json.decode_strict<Orchard>(sour
 
 pub fn Orchard.weeks(self) -> Size { @weather.rain_percent_by_week.size }
 
+// Whether the terms could rule out a plan that fits the beds.
+pub fn Orchard.limits_offers(self) -> Bool {
+  @terms.shortest_contract_weeks > 1 or @terms.most_offers < @weeks()
+}
+
 // No plan has more jobs in a week, whether it's the grower's or the search's.
 pub fn Orchard.most_jobs(self) -> Headcount {
   var most: Headcount = @beds

@@ -13,7 +13,11 @@ table Stance | fruit_percent: Int {
 
 pub type Crew = List<Headcount>
 
-type Search { simulator: read Simulator, bills: Map<List<u16>, Bill> }
+type Search {
+  simulator: read Simulator,
+  bills: Map<List<u16>, Bill>,
+  keeps_terms: Bool = false,  // At first only the beds limit it.
+}
 
 // Thousands of crews are remembered, so they're kept small.
 fn packed(crew: Crew) -> List<u16> { crew.map(size => u16(size)) }
@@ -37,7 +41,7 @@ pub fn propose(simulator: Simulator) -> Proposal {
   var search = Search { simulator, bills: Map() }, plans = List<Plan>()
   var starts = search.starting_crews()
   search.add_peaks(edit starts)
-  allowed = starts.filter(crew => is_allowed(simulator.orchard, crew))
+  allowed = search.allowed_peaks(starts)
   for stance in Stance.all {
     crew = search.best_of(stance, allowed).crew
     if given.all(plan => plan.crew != crew) and plans.all(plan => plan.crew != crew) {
@@ -45,7 +49,7 @@ pub fn propose(simulator: Simulator) -> Proposal {
     }
   }
 
-  Proposal { plans, bills: Map.of(starts, crew => (crew, search.bills[packed(crew)])) }
+  Proposal { plans, bills: Map.of(starts + allowed, crew => (crew, search.bills[packed(crew)])) }
 }
 
 const trial_seasons = 64
@@ -142,6 +146,24 @@ fn Search.add_peaks(edit self, edit crews: List<Crew>) {
   }
 }
 
+// The crews that are allowed. If the terms could rule any out, it searches again within them, and
+// adds each stance's best.
+fn Search.allowed_peaks(edit self, crews: [Crew]) -> List<Crew> {
+  claim every crew in result { is_allowed(@simulator.orchard, crew) }
+
+  orchard = @simulator.orchard
+  var allowed = crews.filter(crew => is_allowed(orchard, crew))
+  if not orchard.limits_offers() { return allowed }
+
+  @keeps_terms = true
+  @add_peaks(edit allowed)
+  allowed
+}
+
+fn Search.may_try(self, crew: Crew) -> Bool {
+  not @keeps_terms or is_allowed(@simulator.orchard, crew)
+}
+
 // Cheap fruit that spoils first stands between a crew and dear fruit, so a large change may pay
 // where every small one loses. This tries larger steps than a climb's, and says if any helped.
 fn Search.leap(edit self, stance: Stance, edit best: Best) -> Bool {
@@ -192,6 +214,7 @@ fn Search.try_moves(
   var helpful = List<Move>()
   for at, move in moves {
     crew = move.apply(best.crew, step, @simulator.orchard.beds)
+    if not @may_try(crew) { continue }
     if not @is_billed(crew) { @add_bills(@crews_ahead(moves[at..], step, best.crew)) }
     if @keep_if_better(stance, crew, edit best) { helpful.push(move) }
   }
@@ -210,7 +233,7 @@ fn Search.crews_ahead(self, moves: [Move], step: Int, from: Crew) -> List<Crew> 
     if crews.size == max_lookahead { break }
     if crews.size >= min_lookahead and move.first != moves[at - 1].first { break }
     crew = move.apply(from, step, @simulator.orchard.beds)
-    if not @is_billed(crew) { crews.push(crew) }
+    if not @is_billed(crew) and @may_try(crew) { crews.push(crew) }
   }
 
   crews

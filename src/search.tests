@@ -1,7 +1,8 @@
 import sim
-import ./orchard { Price }
+import ./offers { offers_of }
+import ./orchard { Block, Price }
 import ./plain_search
-import ./samples { any_crew, any_orchard, block, steady }
+import ./samples { any_crew, any_orchard, any_orchard_with_terms, block, steady }
 
 fn Simulator.bill(self, crew: Crew) -> Bill { @bills([crew])[0] }
 
@@ -126,4 +127,49 @@ test "it gives the bills of its plans, and of the grower's that fit the beds" (s
     if plan.beds_needed() > orchard.beds { continue }
     expect proposal.bills.get(plan.crew) == simulator.ledgers([plan.crew])[0].bill
   }
+}
+
+// A week's fruit for each of these crews, at 40 bins a picker.
+fn needing(crew: [Int], shortest: Int = 1, most_offers: Int = 52) -> Orchard {
+  var blocks = List<Block>()
+  for week, size in crew {
+    if size > 0 { blocks.push(block(40 * size, 7 * week, 7 * week + 6)) }
+  }
+
+  var orchard = steady(crew.size, blocks)
+  orchard.terms.shortest_contract_weeks = shortest
+  orchard.terms.most_offers = most_offers
+  orchard
+}
+
+fn balanced_crew(orchard: Orchard) -> Crew { propose(Simulator(orchard, 1, 1)).plans[0].crew }
+
+test "it keeps people through a lull, or starts them early, to make a contract long enough" {
+  expect balanced_crew(needing([0, 3, 0, 3, 0], shortest: 3)) == [0, 3, 3, 3, 0]
+  expect balanced_crew(needing([0, 0, 0, 0, 3], shortest: 3)) == [0, 0, 3, 3, 3]
+}
+
+test "its plans are allowed, and never lose to an allowed one of the grower's" (seed: Int) {
+  var orchard = any_orchard_with_terms()
+  given = Plan { name: "given", crew: any_crew(orchard) }
+  orchard.plans.push(given)
+  simulator = Simulator(orchard, seed, 2)
+  plans = propose(simulator).plans
+  expect plans.all(plan => is_allowed(orchard, plan.crew))
+  if not is_allowed(orchard, given.crew) {
+    expect plans.size > 0
+  } else if plans.first_where(plan => plan.name == "balanced") is some(balanced) {
+    expect simulator.bill(balanced.crew).total() <= simulator.bill(given.crew).total()
+  }
+}
+
+test "terms that its best plan already keeps cost nothing" (seed: Int) {
+  var orchard = any_orchard(most_weeks: 6)
+  simulator = Simulator(orchard, seed, 2)
+  free = propose(simulator).plans[0].crew
+  offers = offers_of(free)
+  orchard.terms.shortest_contract_weeks = offers.map(it => it.weeks()).min() else orchard.weeks()
+  orchard.terms.most_offers = max(offers.size, 1)
+  limited = propose(Simulator(orchard, seed, 2)).plans[0].crew
+  expect simulator.bill(limited).total() <= simulator.bill(free).total()
 }
