@@ -1,5 +1,9 @@
 // Finds good hiring plans by hill climbing. It only proposes them: advice.stet does the choosing.
+part reshape
+
+import ./edits { edits_of }
 import ./faults { is_allowed }
+import ./offers { Offer, offers_of }
 import ./orchard { Headcount, Orchard, Plan }
 import ./outcome { Bill }
 import ./simulator { SeasonCount, Simulator }
@@ -64,7 +68,7 @@ pub fn prepare(orchard: Orchard, seed: Int, count: SeasonCount) -> Simulator {
   trial = Simulator(orchard, seed, trial_seasons)
   var search = Search { simulator: trial, bills: Map() }
   var best = search.best_of(:lean, search.starting_crews())
-  search.climb(:lean, edit best, most_sweeps: 2)
+  search.climb(:lean, all_moves(orchard.weeks()), edit best, most_sweeps: 2)
 
   // A slightly smaller crew also shows where this one comes close to losing fruit.
   Simulator(orchard, seed, count, likely_crew: best.crew.map(size => Headcount(size * 9 / 10)))
@@ -95,6 +99,12 @@ fn Search.add_bills(edit self, crews: [Crew]) {
   for at, bill in @simulator.bills(crews) { @bills[packed(crews[at])] = bill }
 }
 
+fn Search.bill_all(edit self, crews: [Crew]) {
+  for chunk in crews.chunks(max_lookahead) {
+    @add_bills(chunk.filter(crew => not @is_billed(crew)))
+  }
+}
+
 // The crew has to have been billed.
 fn Search.score(self, stance: Stance, crew: Crew) -> Score {
   bill = @bills[packed(crew)]
@@ -116,10 +126,7 @@ fn Search.best_of(edit self, stance: Stance, crews: [Crew]) -> Best {
   proved require every crew in crews { fits(crew, @simulator.orchard.beds) }
   claim fits(result.crew, @simulator.orchard.beds)
 
-  for chunk in crews.chunks(max_lookahead) {
-    @add_bills(chunk.filter(crew => not @is_billed(crew)))
-  }
-
+  @bill_all(crews)
   var best = Best { crew: crews[0], score: @score(stance, crews[0]) }
   for crew in crews { _ = @keep_if_better(stance, crew, edit best) }
   best
@@ -130,38 +137,24 @@ fn Search.add_peaks(edit self, edit crews: List<Crew>) {
   proved require every crew in crews { fits(crew, @simulator.orchard.beds) }
   claim every crew in crews { fits(crew, @simulator.orchard.beds) }
 
+  moves = all_moves(@simulator.orchard.weeks())
   var peaks = Map<Stance, Score>()
   loop {
     known = crews.size
     for stance in Stance.all {
       var best = @best_of(stance, crews)
       if peaks.get(stance) == best.score { continue }
-      @climb(stance, edit best)
-      while @leap(stance, edit best) { @climb(stance, edit best) }
+      @climb(stance, moves, edit best)
+      while @leap(stance, edit best) or (@keeps_terms and @reshape(stance, edit best)) {
+        @climb(stance, moves, edit best)
+      }
+
       peaks[stance] = best.score
       crews.push(best.crew)
     }
 
     if crews.size == known { return }
   }
-}
-
-// The crews that are allowed. If the terms could rule any out, it searches again within them, and
-// adds each stance's best.
-fn Search.allowed_peaks(edit self, crews: [Crew]) -> List<Crew> {
-  claim every crew in result { is_allowed(@simulator.orchard, crew) }
-
-  orchard = @simulator.orchard
-  var allowed = crews.filter(crew => is_allowed(orchard, crew))
-  if not orchard.limits_offers() { return allowed }
-
-  @keeps_terms = true
-  @add_peaks(edit allowed)
-  allowed
-}
-
-fn Search.may_try(self, crew: Crew) -> Bool {
-  not @keeps_terms or is_allowed(@simulator.orchard, crew)
 }
 
 // Cheap fruit that spoils first stands between a crew and dear fruit, so a large change may pay
@@ -182,12 +175,17 @@ fn Search.leap(edit self, stance: Stance, edit best: Best) -> Bool {
 
 fn first_step(crew: Crew) -> Int { max((crew.max() else 0) / 4, 1) }
 
-// Improves on `best` in ever smaller steps, until no change of one picker helps.
-fn Search.climb(edit self, stance: Stance, edit best: Best, most_sweeps: Size? = none) {
+// Improves on `best` in ever smaller steps, until no move of one picker helps.
+fn Search.climb(
+  edit self,
+  stance: Stance,
+  moves: [Move],
+  edit best: Best,
+  most_sweeps: Size? = none,
+) {
   proved require fits(best.crew, @simulator.orchard.beds)
   claim fits(best.crew, @simulator.orchard.beds)
 
-  moves = all_moves(best.crew.size)
   var step = first_step(best.crew), sweeps = 0
   loop {
     // Few moves help, and those tend to help again, so they're retried before all the others are.
@@ -240,15 +238,17 @@ fn Search.crews_ahead(self, moves: [Move], step: Int, from: Crew) -> List<Crew> 
 }
 
 // A run has more or fewer jobs from its first week to its last, since a hire may only pay if they
-// stay. A shift moves jobs between those two weeks. `sign` is the change in the first: 1 or -1.
+// stay. A shift moves jobs between those two weeks, and a trade between the run and an offer's
+// weeks. `sign` is the change in the first: 1 or -1.
 type Move { kind: MoveKind, first: Size, last: Size, sign: Int }
-type MoveKind = run | shift
+type MoveKind = run | shift | trade(Offer)
 
 fn Move.apply(self, crew: Crew, step: Int, beds: Headcount) -> Crew {
   List.filled_by(crew.size, week => {
     direction = match @kind {
       :run => Int(@first <= week <= @last)
       :shift => Int(week == @first) - Int(week == @last)
+      :trade(offer) => Int(@first <= week <= @last) - Int(offer.covers(week))
     }
 
     Headcount((crew[week] + step * @sign * direction).clamp(0, beds))

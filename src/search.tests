@@ -1,5 +1,4 @@
 import sim
-import ./offers { offers_of }
 import ./orchard { Block, Price }
 import ./plain_search
 import ./samples { any_crew, any_orchard, any_orchard_with_terms, block, steady }
@@ -129,14 +128,15 @@ test "it gives the bills of its plans, and of the grower's that fit the beds" (s
   }
 }
 
-// A week's fruit for each of these crews, at 40 bins a picker.
+// Each week has fruit for so many pickers. A job costs 400 a week, and saves 1,000 if it's needed.
 fn needing(crew: [Int], shortest: Int = 1, most_offers: Int = 52) -> Orchard {
   var blocks = List<Block>()
   for week, size in crew {
-    if size > 0 { blocks.push(block(40 * size, 7 * week, 7 * week + 6)) }
+    if size > 0 { blocks.push(block(40 * size, 7 * week, 7 * week + 6, 25)) }
   }
 
   var orchard = steady(crew.size, blocks)
+  orchard.terms.guaranteed_hours = 40
   orchard.terms.shortest_contract_weeks = shortest
   orchard.terms.most_offers = most_offers
   orchard
@@ -146,7 +146,7 @@ fn balanced_crew(orchard: Orchard) -> Crew { propose(Simulator(orchard, 1, 1)).p
 
 test "it keeps people through a lull, or starts them early, to make a contract long enough" {
   expect balanced_crew(needing([0, 3, 0, 3, 0], shortest: 3)) == [0, 3, 3, 3, 0]
-  expect balanced_crew(needing([0, 0, 0, 0, 3], shortest: 3)) == [0, 0, 3, 3, 3]
+  expect balanced_crew(needing([0, 0, 0, 0, 3], shortest: 2)) == [0, 0, 0, 3, 3]
 }
 
 test "its plans are allowed, and never lose to an allowed one of the grower's" (seed: Int) {
@@ -172,4 +172,26 @@ test "terms that its best plan already keeps cost nothing" (seed: Int) {
   orchard.terms.most_offers = max(offers.size, 1)
   limited = propose(Simulator(orchard, seed, 2)).plans[0].crew
   expect simulator.bill(limited).total() <= simulator.bill(free).total()
+}
+
+test "within the terms, no change to one offer is cheaper" (seed: Int) {
+  var orchard = any_orchard_with_terms(most_weeks: 6)
+  orchard.beds = Sim.below(40)
+  if not orchard.limits_offers() { return }
+  simulator = Simulator(orchard, seed, 2)
+  found = propose(simulator).plans[0].crew
+  crews = edits_of(found, orchard.beds).filter(crew => is_allowed(orchard, crew))
+  least = simulator.bill(found).total()
+  expect simulator.bills(crews).all(bill => bill.total() >= least)
+}
+
+test "it moves an offer to better dates, and resizes it there" {
+  expect balanced_crew(needing([0, 9, 2, 0, 0, 0, 2], most_offers: 1)) == [0, 9, 0, 0, 0, 0, 0]
+  expect balanced_crew(needing([0, 9, 5, 3, 0, 2, 0, 9], most_offers: 1))
+    == [0, 5, 5, 5, 0, 0, 0, 0]
+}
+
+test "it merges offers, and drops them" {
+  expect balanced_crew(needing([9, 5, 0, 5, 5, 0, 3], most_offers: 3)) == [9, 9, 0, 5, 5, 0, 3]
+  expect balanced_crew(needing([5, 0, 2, 0, 9, 0, 3], most_offers: 1)) == [0, 0, 0, 0, 9, 0, 0]
 }

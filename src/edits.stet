@@ -1,0 +1,33 @@
+// The ways to change one of a crew's offers, for the search to weigh.
+import ./offers { Offer, offers_of }
+import ./orchard { Headcount }
+
+type Crew = List<Headcount>
+
+// Each offer is dropped, started or ended in another week, moved whole, or merged into another.
+// Some of these repeat, and some break the terms.
+pub fn edits_of(crew: Crew, beds: Headcount) -> List<Crew> {
+  offers = offers_of(crew)
+  var crews = List<Crew>()
+  for offer in offers {
+    var others = [Offer { ..offer, jobs: 0 }] + offers.map(it => Offer { ..it, jobs: offer.jobs })
+    for week in 0..crew.size {
+      if week <= offer.last { others.push(Offer { ..offer, first: week }) }
+      if week >= offer.first { others.push(Offer { ..offer, last: week }) }
+      last = week + offer.last - offer.first
+      if last < crew.size { others.push(Offer { ..offer, first: week, last }) }
+    }
+
+    for other in others { crews.push(replaced(crew, offer, other, beds)) }
+  }
+
+  crews
+}
+
+// Any jobs that would have no bed are left out.
+fn replaced(crew: Crew, offer: Offer, other: Offer, beds: Headcount) -> Crew {
+  List.filled_by(crew.size, week => {
+    change = other.jobs * Int(other.covers(week)) - offer.jobs * Int(offer.covers(week))
+    Headcount(min(crew[week] + change, beds))
+  })
+}

@@ -1,0 +1,14 @@
+test "an offer can be dropped, lengthened, shortened or moved" {
+  expect Set.of(edits_of([0, 2, 2], 9))
+    == Set.of<Crew>([[0, 0, 0], [2, 2, 2], [0, 2, 2], [0, 0, 2], [0, 2, 0], [2, 2, 0]])
+}
+
+test "either of two offers can be merged into the other" {
+  crews = edits_of([1, 3, 3, 1], 9)
+  expect crews.has([3, 3, 3, 3]) and crews.has([0, 3, 3, 0])
+}
+
+test "an offer that's moved onto another gets only the beds that are left" {
+  crews = edits_of([3, 0, 4], 5)
+  expect crews.has([0, 0, 5]) and crews.all(crew => crew.all(size => size <= 5))
+}

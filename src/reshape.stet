@@ -1,0 +1,74 @@
+// The search within the terms. They rule out most small changes to a crew, so it changes whole
+// offers as well.
+part of search
+
+// The crews that are allowed. If the terms could rule any out, it searches again within them, and
+// adds each stance's best.
+fn Search.allowed_peaks(edit self, crews: [Crew]) -> List<Crew> {
+  claim every crew in result { is_allowed(@simulator.orchard, crew) }
+
+  orchard = @simulator.orchard
+  var allowed = crews.filter(crew => is_allowed(orchard, crew))
+  if not orchard.limits_offers() { return allowed }
+
+  @keeps_terms = true
+  @add_peaks(edit allowed)
+  allowed
+}
+
+fn Search.may_try(self, crew: Crew) -> Bool {
+  not @keeps_terms or is_allowed(@simulator.orchard, crew)
+}
+
+// Tries other dates for the offers, and says if any helped.
+fn Search.reshape(edit self, stance: Stance, edit best: Best) -> Bool {
+  crews = edits_of(best.crew, @simulator.orchard.beds)
+  @try_crews(stance, crews.filter(crew => @may_try(crew)), edit best)
+}
+
+// New dates may only pay with other numbers of jobs, so the likeliest crews are each resized before
+// they're judged. Says if any improved on `best`.
+fn Search.try_crews(edit self, stance: Stance, crews: [Crew], edit best: Best) -> Bool {
+  before = best.score
+  for crew in @shortlist(stance, crews) {
+    var rival = Best { crew, score: @score(stance, crew) }
+    @climb(stance, resizing_moves(crew), edit rival)
+    _ = @keep_if_better(stance, rival.crew, edit best)
+  }
+
+  best.score < before
+}
+
+// Half as many miss the best plan more often, and half as many again find little more.
+const shortlist_size = 8
+
+// The best few crews. No two have the same dates, since resizing would make those alike.
+fn Search.shortlist(edit self, stance: Stance, crews: [Crew]) -> List<Crew> {
+  // In order, crews that begin alike are billed together.
+  var distinct = crews.sorted()
+  distinct.dedup()
+  @bill_all(distinct)
+
+  var dates = Set<List<(Size, Size)>>(), chosen = List<Crew>()
+  for crew in distinct.sorted_by(crew => @score(stance, crew)) {
+    if chosen.size == shortlist_size { break }
+    if dates.add(offers_of(crew).map(offer => (offer.first, offer.last))) { chosen.push(crew) }
+  }
+
+  chosen
+}
+
+// More or fewer jobs in each offer, and jobs that go from any offer to any other.
+fn resizing_moves(crew: Crew) -> List<Move> {
+  offers = offers_of(crew)
+  var moves = List<Move>()
+  for at, offer in offers {
+    for sign in [-1, 1] {
+      run = Move { kind: :run, first: offer.first, last: offer.last, sign }
+      moves.push(run)
+      for other in offers[at + 1..] { moves.push(Move { ..run, kind: :trade(other) }) }
+    }
+  }
+
+  moves
+}
