@@ -1,6 +1,6 @@
 // The ways to change one of a crew's offers, for the search to weigh.
 import ./offers { Offer, offers_of }
-import ./orchard { Headcount }
+import ./orchard { Headcount, Orchard, Terms }
 
 type Crew = List<Headcount>
 
@@ -22,6 +22,19 @@ pub fn edits_of(crew: Crew, beds: Headcount) -> List<Crew> {
   }
 
   crews
+}
+
+// The edits that come closer to keeping the terms. Dropping an offer that's at fault always does.
+pub fn mends_of(orchard: Orchard, crew: Crew) -> List<Crew> {
+  before = distance_from(orchard.terms, crew)
+  edits_of(crew, orchard.beds).filter(it => distance_from(orchard.terms, it) < before)
+}
+
+// The weeks that its offers are short by, and the offers that it has too many.
+fn distance_from(terms: Terms, crew: Crew) -> Int {
+  offers = offers_of(crew)
+  offers.sum(offer => max(terms.shortest_contract_weeks - offer.weeks(), 0))
+    + max(offers.size - terms.most_offers, 0)
 }
 
 // Any jobs that would have no bed are left out.

@@ -1,3 +1,6 @@
+import ./faults { is_allowed }
+import ./samples { any_crew, any_orchard_with_terms }
+
 test "an offer can be dropped, lengthened, shortened or moved" {
   expect Set.of(edits_of([0, 2, 2], 9))
     == Set.of<Crew>([[0, 0, 0], [2, 2, 2], [0, 2, 2], [0, 0, 2], [0, 2, 0], [2, 2, 0]])
@@ -11,4 +14,17 @@ test "either of two offers can be merged into the other" {
 test "an offer that's moved onto another gets only the beds that are left" {
   crews = edits_of([3, 0, 4], 5)
   expect crews.has([0, 0, 5]) and crews.all(crew => crew.all(size => size <= 5))
+}
+
+test "a crew can be mended for as long as it breaks a term, and no longer" (choice: u16) {
+  var orchard = any_orchard_with_terms(most_weeks: 12)
+  orchard.beds = 9
+  var crew = any_crew(orchard)
+  while not is_allowed(orchard, crew) {
+    mends = mends_of(orchard, crew)
+    expect not mends.is_empty()
+    crew = mends[Int(choice) % mends.size]
+  }
+
+  expect mends_of(orchard, crew).is_empty()
 }

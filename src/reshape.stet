@@ -12,6 +12,11 @@ fn Search.allowed_peaks(edit self, crews: [Crew]) -> List<Crew> {
   if not orchard.limits_offers() { return allowed }
 
   @keeps_terms = true
+  for stance in Stance.all {
+    var best = @best_of(stance, allowed)
+    if @try_crews(stance, @mended(stance, crews), edit best) { allowed.push(best.crew) }
+  }
+
   @add_peaks(edit allowed)
   allowed
 }
@@ -20,10 +25,31 @@ fn Search.may_try(self, crew: Crew) -> Bool {
   not @keeps_terms or is_allowed(@simulator.orchard, crew)
 }
 
-// Tries other dates for the offers, and says if any helped.
+// Tries other dates for the offers, and says if any helped. A run of jobs may make one offer too
+// many, and mending that is how a new offer takes the place of an old one.
 fn Search.reshape(edit self, stance: Stance, edit best: Best) -> Bool {
-  crews = edits_of(best.crew, @simulator.orchard.beds)
-  @try_crews(stance, crews.filter(crew => @may_try(crew)), edit best)
+  beds = @simulator.orchard.beds
+  var crews = edits_of(best.crew, beds)
+  for move in all_runs(best.crew.size) {
+    for step in [Int(beds), first_step(best.crew), 1] {
+      crews.push(move.apply(best.crew, step, beds))
+    }
+  }
+
+  @try_crews(stance, @mended(stance, crews), edit best)
+}
+
+// The crews that are allowed, and some that the best of the others lead to, an edit at a time.
+fn Search.mended(edit self, stance: Stance, crews: [Crew]) -> List<Crew> {
+  orchard = @simulator.orchard
+  var allowed = List<Crew>(), latest = copy crews
+  while not latest.is_empty() {
+    allowed.append(latest.filter(crew => is_allowed(orchard, crew)))
+    faulty = @shortlist(stance, latest.filter(crew => not is_allowed(orchard, crew)))
+    latest = faulty.flat_map(crew => mends_of(orchard, crew))
+  }
+
+  allowed
 }
 
 // New dates may only pay with other numbers of jobs, so the likeliest crews are each resized before

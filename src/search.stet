@@ -1,7 +1,7 @@
 // Finds good hiring plans by hill climbing. It only proposes them: advice.stet does the choosing.
 part reshape
 
-import ./edits { edits_of }
+import ./edits { edits_of, mends_of }
 import ./faults { is_allowed }
 import ./offers { Offer, offers_of }
 import ./orchard { Headcount, Orchard, Plan }
@@ -163,7 +163,7 @@ fn Search.leap(edit self, stance: Stance, edit best: Best) -> Bool {
   proved require fits(best.crew, @simulator.orchard.beds)
   claim fits(best.crew, @simulator.orchard.beds)
 
-  runs = all_moves(best.crew.size).filter(move => move.kind is :run)
+  runs = all_runs(best.crew.size)
   var step: Int = @simulator.orchard.beds
   while step > first_step(best.crew) {
     if not @try_moves(stance, runs, step, edit best).is_empty() { return true }
@@ -268,3 +268,5 @@ fn all_moves(weeks: Size) -> List<Move> {
 
   moves
 }
+
+fn all_runs(weeks: Size) -> List<Move> { all_moves(weeks).filter(move => move.kind is :run) }

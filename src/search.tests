@@ -75,7 +75,7 @@ test "it finds the cheapest plan, whatever fruit stands in the way of the rest" 
 }
 
 test "no other plan is cheaper than a stance's own, at its price of fruit" (seed: Int) {
-  var orchard = any_orchard(most_weeks: 6)
+  var orchard = if each(true, false) { any_orchard_with_terms(6) } else { any_orchard(6) }
   orchard.beds = Sim.below(40)
   simulator = Simulator(orchard, seed, 2)
   plans = propose(simulator).plans
@@ -118,7 +118,7 @@ test "looking ahead doesn't change the plans for any orchard" (seed: Int) {
 }
 
 test "it gives the bills of its plans, and of the grower's that fit the beds" (seed: Int) {
-  var orchard = any_orchard()
+  var orchard = if each(true, false) { any_orchard_with_terms() } else { any_orchard() }
   orchard.plans.push(Plan { name: "given", crew: any_crew(orchard) })
   simulator = Simulator(orchard, seed, 2)
   proposal = propose(simulator)
@@ -194,4 +194,45 @@ test "it moves an offer to better dates, and resizes it there" {
 test "it merges offers, and drops them" {
   expect balanced_crew(needing([9, 5, 0, 5, 5, 0, 3], most_offers: 3)) == [9, 9, 0, 5, 5, 0, 3]
   expect balanced_crew(needing([5, 0, 2, 0, 9, 0, 3], most_offers: 1)) == [0, 0, 0, 0, 9, 0, 0]
+}
+
+test "it gives up one offer to make room for a better one" {
+  expect balanced_crew(needing([0, 5, 2, 3, 0, 0, 9], most_offers: 1)) == [0, 0, 0, 0, 0, 0, 9]
+  expect balanced_crew(needing([3, 5, 5, 0, 5, 0, 5], most_offers: 3)) == [5, 5, 5, 0, 5, 0, 5]
+}
+
+// Every crew that fits the beds.
+fn all_crews(weeks: Size, beds: Int) -> List<Crew> {
+  List.filled_by((beds + 1).pow(weeks), code => {
+    List.filled_by(weeks, week => Headcount(code / (beds + 1).pow(week) % (beds + 1)))
+  })
+}
+
+fn expect_cheapest_allowed(orchard: Orchard, season_count: SeasonCount) {
+  simulator = Simulator(orchard, 1, season_count)
+  crews = all_crews(orchard.weeks(), orchard.beds).filter(crew => is_allowed(orchard, crew))
+  expect simulator.bills(crews).map(bill => bill.total()).min()
+    == simulator.bill(propose(simulator).plans[0].crew).total()
+}
+
+test "whatever four weeks need, no allowed plan at all is cheaper" {
+  set_time_limit(120s)
+  (shortest, most_offers) = each((1, 1), (1, 2), (2, 1), (2, 52), (3, 2))
+  for needs in all_crews(4, 2)[1..] {
+    var orchard = needing(needs.map(size => Int(size) * size), shortest, most_offers)
+    orchard.beds = 4
+    expect_cheapest_allowed(orchard, 1)
+  }
+}
+
+test "on a small orchard with luck in it, no allowed plan at all is cheaper" {
+  var orchard = samples.example()
+  orchard.beds = 4
+  orchard.plans.clear()
+  orchard.weather.rain_percent_by_week.truncate(5)
+  for edit it in orchard.blocks { it.bins /= 12 }
+  orchard.terms.cost_per_hire = 50
+  orchard.terms.shortest_contract_weeks = each(1, 3, 4, 5)
+  orchard.terms.most_offers = each(1, 2, 3)
+  expect_cheapest_allowed(orchard, 16)
 }
