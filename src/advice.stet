@@ -49,6 +49,10 @@ pub fn advise(
     }
   }
 
+  claim if result.recommended is some(at) {
+    result.offers.map(it => it.offer) == offers_of(plans[at].crew)
+  }
+
   claim every it in result.offers { it.keeps_the_guarantee(simulator.orchard) }
 
   ledgers = simulator.ledgers(plans.map(plan => plan.crew))

@@ -1,4 +1,6 @@
 // Turns a crew's head counts into the jobs that are advertised.
+part proofs/offers
+
 import ./orchard { Headcount }
 
 // So many jobs, from the start of one week to the end of another.
@@ -46,9 +48,21 @@ pub fn offers_of(crew: [Headcount]) -> List<Offer> {
 
   var offers = List<Offer>()
   for first, headcount in crew {
+    invariant are_offers_so_far(crew, offers, first, 0)
+    invariant every week in 0..crew.size {
+      jobs_in_week(offers, week) == jobs_so_far(crew, week, first, jobs_before(crew, first))
+    }
+
     var offered: Headcount = if first == 0 { 0 } else { crew[first - 1] }
     while offered < headcount {
+      invariant offered >= jobs_before(crew, first)
+      invariant are_offers_so_far(crew, offers, first, offered)
+      invariant every week in 0..crew.size {
+        jobs_in_week(offers, week) == jobs_so_far(crew, week, first, offered)
+      }
+
       offer = next_offer(crew, first, offered)
+      prove is_contract(crew, offered + 1, offer.first, offer.last)
       offers.push(offer)
       offered += offer.jobs
     }
@@ -59,8 +73,15 @@ pub fn offers_of(crew: [Headcount]) -> List<Offer> {
 
 // The offer of the oldest job in week `first` that isn't among the `offered`.
 fn next_offer(crew: [Headcount], first: Size, offered: Headcount) -> Offer {
+  proved require first < crew.size and offered < crew[first]
+  claim is_next_offer(crew, result, first, offered)
+
   var last = first, fewest = crew[first]
   while last + 1 < crew.size and crew[last + 1] > offered {
+    invariant first <= last < crew.size and fewest > offered
+    invariant every week in first..last + 1 { crew[week] >= fewest }
+    invariant any week in first..last + 1 { crew[week] == fewest }
+
     last += 1
     fewest = min(fewest, crew[last])
   }

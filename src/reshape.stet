@@ -28,6 +28,9 @@ fn Search.may_try(self, crew: Crew) -> Bool {
 // Tries other dates for the offers, and says if any helped. A run of jobs may make one offer too
 // many, and mending that is how a new offer takes the place of an old one.
 fn Search.reshape(edit self, stance: Stance, edit best: Best) -> Bool {
+  proved require @admits(best.crew)
+  claim @admits(best.crew)
+
   beds = @simulator.orchard.beds
   var crews = edits_of(best.crew, beds)
   for move in all_runs(best.crew.size) {
@@ -41,6 +44,8 @@ fn Search.reshape(edit self, stance: Stance, edit best: Best) -> Bool {
 
 // The crews that are allowed, and some that the best of the others lead to, an edit at a time.
 fn Search.mended(edit self, stance: Stance, crews: [Crew]) -> List<Crew> {
+  claim every crew in result { @admits(crew) }
+
   orchard = @simulator.orchard
   var allowed = List<Crew>(), latest = copy crews
   while not latest.is_empty() {
@@ -55,6 +60,9 @@ fn Search.mended(edit self, stance: Stance, crews: [Crew]) -> List<Crew> {
 // New dates may only pay with other numbers of jobs, so the likeliest crews are each resized before
 // they're judged. Says if any improved on `best`.
 fn Search.try_crews(edit self, stance: Stance, crews: [Crew], edit best: Best) -> Bool {
+  proved require @admits(best.crew) and every crew in crews { @admits(crew) }
+  claim @admits(best.crew)
+
   before = best.score
   for crew in @shortlist(stance, crews) {
     var rival = Best { crew, score: @score(stance, crew) }
@@ -70,6 +78,8 @@ const shortlist_size = 8
 
 // The best few crews. No two have the same dates, since resizing would make those alike.
 fn Search.shortlist(edit self, stance: Stance, crews: [Crew]) -> List<Crew> {
+  claim every crew in result { crews.has(crew) }
+
   // In order, crews that begin alike are billed together.
   var distinct = crews.sorted()
   distinct.dedup()

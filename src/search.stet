@@ -30,6 +30,10 @@ spec fn fits(crew: [Headcount], beds: Int) -> Bool {
   every headcount in crew { headcount <= beds }
 }
 
+spec fn Search.admits(self, crew: [Headcount]) -> Bool {
+  fits(crew, @simulator.orchard.beds) and (not @keeps_terms or is_allowed(@simulator.orchard, crew))
+}
+
 pub data Proposal {
   plans: List<Plan>,       // one for each stance, unless it repeats another or one of the grower's
   bills: Map<Crew, Bill>,  // what the search took its starting crews and its best ones to cost
@@ -123,8 +127,7 @@ fn Search.keep_if_better(self, stance: Stance, crew: Crew, edit best: Best) -> B
 }
 
 fn Search.best_of(edit self, stance: Stance, crews: [Crew]) -> Best {
-  proved require every crew in crews { fits(crew, @simulator.orchard.beds) }
-  claim fits(result.crew, @simulator.orchard.beds)
+  claim crews.has(result.crew)
 
   @bill_all(crews)
   var best = Best { crew: crews[0], score: @score(stance, crews[0]) }
@@ -134,8 +137,8 @@ fn Search.best_of(edit self, stance: Stance, crews: [Crew]) -> Best {
 
 // Adds each stance's best crew. A stance starts again if another finds a crew that beats its own.
 fn Search.add_peaks(edit self, edit crews: List<Crew>) {
-  proved require every crew in crews { fits(crew, @simulator.orchard.beds) }
-  claim every crew in crews { fits(crew, @simulator.orchard.beds) }
+  proved require every crew in crews { @admits(crew) }
+  claim every crew in crews { @admits(crew) }
 
   moves = all_moves(@simulator.orchard.weeks())
   var peaks = Map<Stance, Score>()
@@ -160,8 +163,8 @@ fn Search.add_peaks(edit self, edit crews: List<Crew>) {
 // Cheap fruit that spoils first stands between a crew and dear fruit, so a large change may pay
 // where every small one loses. This tries larger steps than a climb's, and says if any helped.
 fn Search.leap(edit self, stance: Stance, edit best: Best) -> Bool {
-  proved require fits(best.crew, @simulator.orchard.beds)
-  claim fits(best.crew, @simulator.orchard.beds)
+  proved require @admits(best.crew)
+  claim @admits(best.crew)
 
   runs = all_runs(best.crew.size)
   var step: Int = @simulator.orchard.beds
@@ -183,8 +186,8 @@ fn Search.climb(
   edit best: Best,
   most_sweeps: Size? = none,
 ) {
-  proved require fits(best.crew, @simulator.orchard.beds)
-  claim fits(best.crew, @simulator.orchard.beds)
+  proved require @admits(best.crew)
+  claim @admits(best.crew)
 
   var step = first_step(best.crew), sweeps = 0
   loop {
@@ -206,8 +209,8 @@ fn Search.try_moves(
   step: Int,
   edit best: Best,
 ) -> List<Move> {
-  proved require fits(best.crew, @simulator.orchard.beds)
-  claim fits(best.crew, @simulator.orchard.beds)
+  proved require @admits(best.crew)
+  claim @admits(best.crew)
 
   var helpful = List<Move>()
   for at, move in moves {

@@ -130,6 +130,8 @@ pub fn reliable(take hours: List<u32>) -> Int? {
     any it in old hours { it == found }
   }
 
+  claim if result is some(found) { 10 * (old hours).count(it => it < found) <= (old hours).size }
+
   numbers.sort_u32s(edit hours)
   past_worst_tenth(hours).map(it => Int(it))
 }
