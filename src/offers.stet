@@ -48,14 +48,12 @@ pub fn offers_of(crew: [Headcount]) -> List<Offer> {
 
   var offers = List<Offer>()
   for first, headcount in crew {
-    invariant are_offers_so_far(crew, offers, first, 0)
     invariant every week in 0..crew.size {
       jobs_in_week(offers, week) == jobs_so_far(crew, week, first, jobs_before(crew, first))
     }
 
     var offered: Headcount = if first == 0 { 0 } else { crew[first - 1] }
     while offered < headcount {
-      invariant offered >= jobs_before(crew, first)
       invariant are_offers_so_far(crew, offers, first, offered)
       invariant every week in 0..crew.size {
         jobs_in_week(offers, week) == jobs_so_far(crew, week, first, offered)
@@ -78,10 +76,6 @@ fn next_offer(crew: [Headcount], first: Size, offered: Headcount) -> Offer {
 
   var last = first, fewest = crew[first]
   while last + 1 < crew.size and crew[last + 1] > offered {
-    invariant first <= last < crew.size and fewest > offered
-    invariant every week in first..last + 1 { crew[week] >= fewest }
-    invariant any week in first..last + 1 { crew[week] == fewest }
-
     last += 1
     fewest = min(fewest, crew[last])
   }

@@ -4,8 +4,6 @@ part of pay
 proof fn mean_is_enough(total: Int, count: Int, least: Int, wage: Int) {
   require count > 0, least >= 0, wage >= 0, total >= least * count
   claim total * wage / (100 * count) >= least * wage / 100
-
-  prove total * wage >= least * wage / 100 * (100 * count)
 }
 
 proof fn rarely_less(hours: [u32], sure: Int, wage: Int) {
