@@ -52,6 +52,18 @@ test "each figure is rounded down, once" {
   expect pay_for(List.filled(299, [21]) + [[20]], hourly_wage: 1).average == 20
 }
 
+test "the most seasons of the longest contract, at the highest wage, don't overflow" {
+  var orchard = steady(52, [block(10, 0, 5)])
+  orchard.terms.hourly_wage = 10_000_000
+  sums = Ledger {
+    costs: List.filled(100_000, 0),
+    blocks: [Tally { picked: 10 * 100_000 }],
+    weeks: List.filled(52, WeekLedger { paid_hours: List.filled(100_000, u8(168)) }),
+  }
+
+  expect Pay(orchard, sums, Offer { first: 0, last: 51, jobs: 1 }).average == 52 * 168 * 10_000_000
+}
+
 test "the pay is what a picker gets in the hourly model's seasons" (seed: Int) {
   var orchard = any_orchard()
   orchard.beds = 9

@@ -25,6 +25,12 @@ END
 orchard 52 10 10 | "$PROGRAM" - --seasons 17 > out
 grep -q '^balanced  *10 .* recommended$' out
 
+# The longest contract at the highest wage.
+orchard 52 10 10 | sed 's/"terms": {/&"shortest_contract_weeks": 52, "most_offers": 1, /' |
+  "$PROGRAM" - --seasons 17 > out
+pay=87,360,000,000
+tail -n 1 out | grep -q "^2027-01-01  2027-12-30  *52  *10  $pay  $pay  $pay  *168.0$"
+
 orchard 4 1000 5000 | "$PROGRAM" - --seasons 17 > out
 grep -q '^1,000,000,000 bins to pick' out
 grep -q '^balanced  *5000 .* recommended$' out
