@@ -2,14 +2,14 @@
 
 A command that tells an orchard how many pickers to hire for each week. It plays a thousand seasons
 of ripening, rain and turnover, 16 at a time in SIMD lanes, and compares hiring plans by fruit lost,
-wage cost and the paid hours that workers can count on.
+wage cost and the paid hours that workers can count on. It turns the best plan into job offers.
 
     stet build -o tmp/crew
     tmp/crew examples/orchard.json
     tmp/crew examples/orchard.json --seasons 10000 --seed 7
 
 The first run's report has this table. It goes on to each plan's jobs by week, and then the
-recommended plan by week and by block.
+recommended plan by week, by block and as offers.
 
     Plan         Beds  Bins lost  Fruit lost    Wages  Hiring    Total  Bad year  Sure hours
     last year      20      891.6     204,224  119,707  15,143  339,074   498,134        32.9
@@ -20,13 +20,30 @@ recommended plan by week and by block.
 
 The first two plans are the grower's. The program searches for the others: `balanced` aims at the
 lowest total, and `lean` and `cautious` price lost fruit at half and at twice its value. All play
-the same seasons, and the cheapest that fits the beds is recommended. Figures are averages, but for
-these two:
+the same seasons, and the cheapest that's allowed is recommended. Figures are averages, but for these
+two:
 
 - **Bad year:** nine seasons in ten cost no more than this in total.
 - **Sure hours:** in nine seasons in ten, a picker's average week pays at least this many hours.
   That's over the whole crew, so someone who is there for the quiet weeks may get less. In the table
   of weeks, it's for that week alone.
+
+The report ends with the jobs to advertise:
+
+    Offers, with the pay of one picker who stays throughout
+    From             Until  Weeks  Jobs  Guaranteed pay  Sure pay  Average pay  Sure hours
+    2027-08-23  2027-10-31     10     6           4,680     5,791        6,082        29.7
+    2027-08-30  2027-10-31      9    15           4,212     5,304        5,572        30.2
+    2027-08-30  2027-10-17      7     8           3,276     4,329        4,587        31.7
+    2027-08-30  2027-10-10      6     1           2,808     3,646        4,025        31.1
+
+A contract is one job's unbroken run of weeks, and contracts with the same dates make one offer.
+Nine seasons in ten reach its sure pay, and its sure hours are that pay's hours a week. All are
+rounded down.
+
+A plan is allowed if it fits the beds, and keeps `shortest_contract_weeks` and `most_offers`. The
+search proposes only those. Your own are played as written, and marked if they have `too few beds`,
+`jobs too short` or `too many offers`.
 
 It exits with 2 for a wrong option or file, and with 3 if the report can't be written.
 
@@ -43,6 +60,8 @@ Start from [examples/orchard.json](examples/orchard.json). Fields marked * can b
 | `terms.days_per_week`, `hours_per_day` | The most that the crew works |
 | `terms.guaranteed_hours` | The hours that each picker is paid each week, whatever the weather |
 | `terms.hourly_wage`, `cost_per_hire`* | What an hour and a new picker cost |
+| `terms.shortest_contract_weeks`* | No contract may be shorter. From 1 to the weeks of the harvest |
+| `terms.most_offers`* | No plan may have more offers. From 1 to 52 |
 | `pickers.starting_bins_per_hour`, `full_bins_per_hour` | A beginner's speed and the top speed, up to 10 |
 | `pickers.days_to_full_speed` | The days of picking that it takes to get from one to the other |
 | `pickers.weekly_quit_percent` | The chance that a picker leaves at the end of a week |
@@ -80,11 +99,21 @@ are about that. The SIMD lanes, which the search goes by, are checked against it
 - Lost fruit, wages and hiring are the averages of the seasons' bills, to the cent. The wages cover
   the guarantee for the jobs that are shown as filled, apart from rounding, and no sure hours are
   under it.
-- The recommended plan never has more jobs in a week than there are beds, and none that fits is
-  cheaper. One is recommended if any fits, and the search always leaves one that does.
+- The recommended plan never has more jobs in a week than there are beds, a contract that's too
+  short or too many offers, and no allowed plan in the report is cheaper. One is recommended if any
+  is allowed. The search proposes only allowed plans, and always leaves one to recommend.
 
-These proofs end at the figures. That each plan is handed its own seasons' results, and the printing
-of the tables, are only tested. No proof rules out a panic.
+**Proved of the offers:**
+- They have the dates of the recommended plan's contracts, each once and in order. In every week,
+  those that cover it add up to exactly the plan's jobs.
+- Guaranteed pay is the guarantee for all the weeks, rounded down. Sure and average pay are never
+  below it.
+- Average pay is the seasons' average, rounded down, and at most one season in ten pays less than
+  the sure pay. That sure pay is the most that can be promised, and its hours, are only tested.
+
+These proofs end at the figures. That each plan is handed its own seasons' results, that each
+season's weekly hours are kept together, and the printing of the tables, are only tested. No proof
+rules out a panic.
 
 **Checked on every run,** which stops if the lanes and the plain run differ:
 - Every season of every plan in the report is played by both.
@@ -106,6 +135,9 @@ of the tables, are only tested. No proof rules out a panic.
   large ones, so it can miss the very cheapest. On 4,500 generated orchards, slower searches saved
   over 1% on about one in ninety, and 7% at most. It starts from your own plans too, so add any that
   you think it has missed.
+- How good they are within the terms, where it also moves, merges, drops and replaces whole offers.
+  On 2,040 generated orchards with terms, slower searches saved over 1% on four, and 6.4% at most.
+  On 1,020 of the same kinds without terms, they saved over 1% on 17, and 16% at most.
 
 ## Speed
 On four cores with AVX-512, the example takes 0.07 s. [examples/large.json](examples/large.json) has
@@ -116,6 +148,10 @@ The time grows with the seasons and the cube of the weeks, and less with the cre
 1,000 blocks and 5,000 beds takes 7 s for 64 seasons. Memory grows with the seasons, and is higher
 if there are thousands of beds or the windows differ greatly in length. For a quicker, rougher
 answer, lower `--seasons`.
+
+A term that could rule out a plan adds a second search. The examples then take two to four times as
+long. That whole year takes 30 s and 280 MB, and other years have taken up to ten times as long as
+without terms.
 
 ## The code
 In src/, `orchard` reads the file and `season` draws the luck. `plain` and `crop` define a season's
@@ -128,9 +164,12 @@ rules, and `lanes` is their vector version, with these to help it:
 - `rows` has the vectors, and the floats that hold whole numbers.
 
 `simulator` runs them on all cores for `search`, which proposes plans, and for `advice`, which
-chooses one by the `summary` of its `ledger`. `report` lays out the tables. `diary` and src/proofs/
-are only for the prover.
+chooses one by the `summary` of its `ledger`. `offers` finds a crew's offers, `faults` says whether
+it's allowed, and `pay` what each offer pays. `reshape` is the part of the search that keeps the
+terms, by trying `edits` to the offers. `report` lays out the tables. `diary` and src/proofs/ are
+only for the prover.
 
 hourly.tests and plain_search.tests keep the season and the search without their tuning, for the
-tests to compare with. A small edit to `lanes` can stop its day from being vectorized, with no
-warning, so time both the large example and one with 5,000 beds afterward.
+tests to compare with. The search within the terms is compared with every allowed plan of some small
+orchards instead. A small edit to `lanes` can stop its day from being vectorized, with no warning,
+so time both the large example and one with 5,000 beds afterward.

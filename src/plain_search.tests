@@ -1,5 +1,5 @@
 // The search without its tuning, which bills one crew at a time. search.stet has to propose the
-// same plans.
+// same plans, if the orchard has no shortest contract and no limit on its offers.
 import ./orchard { Headcount, Plan }
 import ./outcome { Bill }
 import ./simulator { Simulator }
