@@ -20,8 +20,8 @@ recommended plan by week, by block and as offers.
 
 The first two plans are the grower's. The program searches for the others: `balanced` aims at the
 lowest total, and `lean` and `cautious` price lost fruit at half and at twice its value. All play
-the same seasons, and the cheapest that's allowed is recommended. Figures are averages, but for these
-two:
+the same seasons, and the cheapest that's allowed is recommended. Figures are averages, but for
+these two:
 
 - **Bad year:** nine seasons in ten cost no more than this in total.
 - **Sure hours:** in nine seasons in ten, a picker's average week pays at least this many hours.
