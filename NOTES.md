@@ -13,6 +13,9 @@ None.
    more offers than `most_offers` is never recommended, and some plan always is.
 7. In every week, the offers that cover it add up to exactly the recommended plan's jobs.
 8. No offer's sure or average pay is below its guaranteed pay.
+9. A plan that has fewer jobs than `promised_jobs`, in any week, is never recommended.
+10. If `promised_jobs` is left out or is all zeros, the report is exactly what it would be if there
+    were no such field.
 
 ## Other rules
 - The recommended plan is the allowed one with the lowest average of lost fruit, wages and hiring
@@ -46,9 +49,16 @@ None.
 - A contract is one job's unbroken run of weeks, with each week's jobs numbered from the oldest.
   Quitting and replacing don't split it, and one that runs to the harvest's end can be too short.
 - Contracts with the same first and last week make one offer. Offers are listed by first week, and
-  then longest first. A plan that hires nobody has `Offers: none`, and is always allowed.
+  then longest first. A plan that hires nobody has `Offers: none`, and is allowed unless a job is
+  promised.
 - The grower's plans are played as written. One that isn't allowed is marked with each reason, in
-  this order: `too few beds, jobs too short, too many offers`. The search's are all allowed.
+  this order: `too few beds, jobs too short, too many offers, breaks a promise`. The search's are
+  all allowed.
 - A season's hours for an offer are the sum of its weeks' paid hours, and a week in which no job is
   filled counts at the guarantee. Sure pay goes by those sums, and not by each week's sure hours.
 - An offer's figures are each rounded down, once: pay to a whole unit, and hours to a tenth.
+- It's the jobs that keep a promise, filled or not. A promised job is part of its week's crew, and is
+  like any other.
+- A promise of more jobs than there are beds is refused, since no plan could be recommended. So is a
+  `promised_jobs` that's null or empty.
+- Promises needn't keep the terms by themselves. The plan adds jobs to them until it does.
