@@ -26,6 +26,15 @@ test "a shortest contract that's longer than the harvest is refused" with scenar
   })
 }
 
+test "promised jobs that can't be used are refused by their name" with scenarios {
+  list = each("[2]", "[2, -1]", "[0, 5000]")
+  source = small_orchard.replace(`"terms"`, "\"promised_jobs\": {list}, \"terms\"")
+  with_tool(() => {
+    result = run_command("-", input: source.utf8_lossy())
+    expect result.exit_code == 2 and result.stdout == "" and result.stderr.contains("promised_jobs")
+  })
+}
+
 // There's no luck here. A picker fills 40 bins in the first week, and the second is rained off.
 const small_orchard: [u8] = embed "../test/small.json"
 const small_report: [u8] = embed "../test/small.txt"

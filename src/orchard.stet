@@ -31,14 +31,19 @@ pub data Orchard {
   terms: Terms,
   pickers: Pickers,
   blocks: List<Block> where 1 <= it.size <= max_blocks,
+  promised_jobs: List<Headcount>? = none,  // the fewest jobs that each week may have
   plans: List<Plan> = [],
 }
   where plans.all(plan => plan.crew.size == weather.rain_percent_by_week.size),
     "each plan needs one crew size for each week in rain_percent_by_week",
     terms.shortest_contract_weeks <= weather.rain_percent_by_week.size,
-    "shortest_contract_weeks is more than the weeks in rain_percent_by_week"
+    "shortest_contract_weeks is more than the weeks in rain_percent_by_week",
+    promised_jobs is not some(jobs) or jobs.size == weather.rain_percent_by_week.size,
+    "promised_jobs needs one number for each week in rain_percent_by_week",
+    promised_jobs is not some(jobs) or jobs.all(headcount => headcount <= beds),
+    "promised_jobs has more jobs in a week than there are beds"
 
-Orchard is Json
+Orchard is Json { null_is_none = false }
 
 pub data Weather {
   // The chance that a day is rained off. The harvest has as many weeks as this has items.
@@ -89,6 +94,10 @@ pub fn Plan.beds_needed(self) -> Int { @crew.max() else 0 }
 pub fn Orchard.parse(source: [u8]) -> Orchard { json.decode_strict<Orchard>(source) }
 
 pub fn Orchard.weeks(self) -> Size { @weather.rain_percent_by_week.size }
+
+pub fn Orchard.promised(self, week: Size) -> Headcount {
+  if @promised_jobs is some(jobs) { jobs[week] } else { 0 }
+}
 
 // Whether the terms could rule out a plan that fits the beds.
 pub fn Orchard.limits_offers(self) -> Bool {

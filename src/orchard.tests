@@ -43,6 +43,30 @@ test "the shortest contract may be as long as the harvest, and no longer" {
   expect with_term("most_offers", each("1", "52")) == "accepted"
 }
 
+fn with_promises(list: Str) -> Text { refusal(`"plans"`, "\"promised_jobs\": {list}, \"plans\"") }
+
+test "promised jobs are read by week, and there are none if they're left out" {
+  source = example.replace(`"plans"`, `"promised_jobs": [12, 9, 0, 0, 0, 0, 0, 0, 0, 8], "plans"`)
+  orchard = Orchard.parse(source)
+  expect [0, 1, 2, 9].map(week => orchard.promised(week)) == [12, 9, 0, 8]
+  expect Orchard.parse(example).promised(each(0..10)) == 0
+}
+
+test "promised jobs that aren't a whole number for each week are refused by their name" {
+  expect with_promises(
+    each("[]", "[0, 0, 0, 0, 0, 0, 0, 0, 0]", "[1, 1, 1, 1, 1, 1, 1, 1, 1, 1, 1]")
+  ) == "promised_jobs needs one number for each week in rain_percent_by_week"
+  expect with_promises(each("null", "12", `"12"`, `{}`)).starts_with(`"promised_jobs": `)
+  value = each("-1", "5001", "2.5", `"3"`, "null")
+  expect with_promises("[1, {value}, 1, 1, 1, 1, 1, 1, 1, 1]").starts_with(`"promised_jobs[1]": `)
+}
+
+test "every bed may be promised, and no more" {
+  expect with_promises("[0, 0, 0, 0, 0, 0, 0, 0, 0, 36]") == "accepted"
+  expect with_promises("[0, 0, 0, 0, 0, 0, 0, 0, 0, 37]")
+    == "promised_jobs has more jobs in a week than there are beds"
+}
+
 test "a damaged file is read or refused, without a panic" (position: u16, new_byte: u8?) {
   var source = copy example
   at = Int(position) % source.size
