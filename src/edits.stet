@@ -6,7 +6,7 @@ type Crew = List<Headcount>
 
 // Each offer is dropped, started or ended in another week, moved whole, or merged into another.
 // Some of these repeat, and some break the terms.
-pub fn edits_of(crew: Crew, beds: Headcount) -> List<Crew> {
+pub fn edits_of(crew: Crew, orchard: Orchard) -> List<Crew> {
   offers = offers_of(crew)
   var crews = List<Crew>()
   for offer in offers {
@@ -18,7 +18,7 @@ pub fn edits_of(crew: Crew, beds: Headcount) -> List<Crew> {
       if last < crew.size { others.push(Offer { ..offer, first: week, last }) }
     }
 
-    for other in others { crews.push(replaced(crew, offer, other, beds)) }
+    for other in others { crews.push(replaced(crew, offer, other, orchard)) }
   }
 
   crews
@@ -27,7 +27,7 @@ pub fn edits_of(crew: Crew, beds: Headcount) -> List<Crew> {
 // The edits that come closer to keeping the terms. Dropping an offer that's at fault always does.
 pub fn mends_of(orchard: Orchard, crew: Crew) -> List<Crew> {
   before = distance_from(orchard.terms, crew)
-  edits_of(crew, orchard.beds).filter(it => distance_from(orchard.terms, it) < before)
+  edits_of(crew, orchard).filter(it => distance_from(orchard.terms, it) < before)
 }
 
 // The weeks that its offers are short by, and the offers that it has too many.
@@ -37,10 +37,10 @@ fn distance_from(terms: Terms, crew: Crew) -> Int {
     + max(offers.size - terms.most_offers, 0)
 }
 
-// Any jobs that would have no bed are left out.
-fn replaced(crew: Crew, offer: Offer, other: Offer, beds: Headcount) -> Crew {
+// Any jobs that would have no bed are left out, and any that are promised stay.
+fn replaced(crew: Crew, offer: Offer, other: Offer, orchard: Orchard) -> Crew {
   List.filled_by(crew.size, week => {
     change = other.jobs * Int(other.covers(week)) - offer.jobs * Int(offer.covers(week))
-    Headcount(min(crew[week] + change, beds))
+    orchard.bounded(week, crew[week] + change)
   })
 }

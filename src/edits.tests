@@ -1,19 +1,28 @@
 import ./faults { is_allowed }
-import ./samples { any_crew, any_orchard_with_terms }
+import ./samples { any_crew, any_orchard_with_terms, block, steady }
+
+fn edits(crew: Crew, beds: Headcount, promised_jobs: Crew? = none) -> List<Crew> {
+  edits_of(crew, Orchard { ..steady(crew.size, [block(10, 0, 5)]), beds, promised_jobs })
+}
 
 test "an offer can be dropped, lengthened, shortened or moved" {
-  expect Set.of(edits_of([0, 2, 2], 9))
+  expect Set.of(edits([0, 2, 2], 9))
     == Set.of<Crew>([[0, 0, 0], [2, 2, 2], [0, 2, 2], [0, 0, 2], [0, 2, 0], [2, 2, 0]])
 }
 
 test "either of two offers can be merged into the other" {
-  crews = edits_of([1, 3, 3, 1], 9)
+  crews = edits([1, 3, 3, 1], 9)
   expect crews.has([3, 3, 3, 3]) and crews.has([0, 3, 3, 0])
 }
 
 test "an offer that's moved onto another gets only the beds that are left" {
-  crews = edits_of([3, 0, 4], 5)
+  crews = edits([3, 0, 4], 5)
   expect crews.has([0, 0, 5]) and crews.all(crew => crew.all(size => size <= 5))
+}
+
+test "an offer that's dropped or moved leaves its promised jobs behind" {
+  crews = edits([0, 3, 3], 9, promised_jobs: [0, 0, 1])
+  expect crews.has([0, 0, 1]) and crews.has([3, 3, 1]) and crews.all(crew => crew[2] >= 1)
 }
 
 test "a crew can be mended for as long as it breaks a term, and no longer" (choice: u16) {

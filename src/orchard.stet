@@ -99,7 +99,12 @@ pub fn Orchard.promised(self, week: Size) -> Headcount {
   if @promised_jobs is some(jobs) { jobs[week] } else { 0 }
 }
 
-// Whether the terms could rule out a plan that fits the beds.
+// The nearest to so many jobs that keeps the week's promise and fits the beds.
+pub fn Orchard.bounded(self, week: Size, jobs: Int) -> Headcount {
+  Headcount(jobs.clamp(@promised(week), @beds))
+}
+
+// Whether the terms could rule out a plan that fits the beds and keeps the promises.
 pub fn Orchard.limits_offers(self) -> Bool {
   @terms.shortest_contract_weeks > 1 or @terms.most_offers < @weeks()
 }

@@ -15,7 +15,8 @@ type Crew = List<Headcount>
 
 type Search { simulator: read Simulator, bills: Map<Crew, Bill> }
 
-// A plan for each stance. They all fit the beds, and none repeats another or one of the grower's.
+// A plan for each stance. They all fit the beds and keep the promises, and none repeats another or
+// one of the grower's.
 pub fn propose(simulator: Simulator) -> List<Plan> {
   given = simulator.orchard.plans
   var search = Search { simulator, bills: Map() }, plans = List<Plan>()
@@ -40,13 +41,20 @@ pub fn propose(simulator: Simulator) -> List<Plan> {
   plans
 }
 
-// The grower's plans cut down to the beds, and level crews from a full house down to nobody.
+// No week has more jobs than beds, or fewer than were promised.
+fn Search.limited(self, sizes: [Int]) -> Crew {
+  orchard = @simulator.orchard
+  fewest = orchard.promised_jobs else List.filled(sizes.size, Headcount(0))
+  List.filled_by(sizes.size, week => Headcount(max(min(sizes[week], orchard.beds), fewest[week])))
+}
+
+// The grower's plans, and level crews from a full house down to nobody.
 fn Search.starting_crews(self) -> List<Crew> {
   orchard = @simulator.orchard
-  var crews = orchard.plans.map(plan => plan.crew.map(size => Headcount(min(size, orchard.beds))))
-  var level: Headcount = orchard.beds
+  var crews = orchard.plans.map(plan => @limited(plan.crew.map(size => Int(size))))
+  var level: Int = orchard.beds
   loop {
-    crews.push(List.filled(orchard.weeks(), level))
+    crews.push(@limited(List.filled(orchard.weeks(), level)))
     if level == 0 { return crews }
     level /= 2
   }
@@ -117,13 +125,9 @@ fn Search.try_moves(
   step: Int,
   edit best: Best,
 ) -> List<Move> {
-  beds = @simulator.orchard.beds
   var helpful = List<Move>()
   for move in moves {
-    crew = List.filled_by(move.size, week => {
-      Headcount((best.crew[week] + step * move[week]).clamp(0, beds))
-    })
-
+    crew = @limited(List.filled_by(move.size, week => best.crew[week] + step * move[week]))
     if @keep_if_better(stance, crew, edit best) { helpful.push(move) }
   }
 

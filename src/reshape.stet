@@ -31,11 +31,11 @@ fn Search.reshape(edit self, stance: Stance, edit best: Best) -> Bool {
   proved require @admits(best.crew)
   claim @admits(best.crew)
 
-  beds = @simulator.orchard.beds
-  var crews = edits_of(best.crew, beds)
+  orchard = @simulator.orchard
+  var crews = edits_of(best.crew, orchard)
   for move in all_runs(best.crew.size) {
-    for step in [Int(beds), first_step(best.crew), 1] {
-      crews.push(move.apply(best.crew, step, beds))
+    for step in [Int(orchard.beds), first_step(best.crew), 1] {
+      crews.push(move.apply(best.crew, step, orchard))
     }
   }
 

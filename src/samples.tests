@@ -92,6 +92,13 @@ pub fn any_orchard_with_terms(most_weeks: Size = 5) -> Orchard {
   orchard
 }
 
+// The same orchard, with jobs promised in some weeks or in all of them.
+pub fn with_any_promises(take orchard: Orchard) -> Orchard {
+  most = Sim.below(orchard.beds + 1)
+  jobs = List.filled_by(orchard.weeks(), _ => Headcount(sim.one_of([most, 0, Sim.below(most + 1)])))
+  Orchard { ..orchard, promised_jobs: jobs }
+}
+
 pub fn any_crew(orchard: Orchard) -> List<Headcount> {
   List.filled_by(orchard.weeks(), _ => Headcount(Sim.below(10)))
 }

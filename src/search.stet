@@ -20,18 +20,18 @@ pub type Crew = List<Headcount>
 type Search {
   simulator: read Simulator,
   bills: Map<List<u16>, Bill>,
-  keeps_terms: Bool = false,  // At first only the beds limit it.
+  keeps_terms: Bool = false,  // At first only the beds and the promises limit it.
 }
 
 // Thousands of crews are remembered, so they're kept small.
 fn packed(crew: Crew) -> List<u16> { crew.map(size => u16(size)) }
 
-spec fn fits(crew: [Headcount], beds: Int) -> Bool {
-  every headcount in crew { headcount <= beds }
+spec fn fits(crew: [Headcount], orchard: Orchard) -> Bool {
+  every week, headcount in crew { orchard.promised(week) <= headcount <= orchard.beds }
 }
 
 spec fn Search.admits(self, crew: [Headcount]) -> Bool {
-  fits(crew, @simulator.orchard.beds) and (not @keeps_terms or is_allowed(@simulator.orchard, crew))
+  fits(crew, @simulator.orchard) and (not @keeps_terms or is_allowed(@simulator.orchard, crew))
 }
 
 pub data Proposal {
@@ -78,15 +78,19 @@ pub fn prepare(orchard: Orchard, seed: Int, count: SeasonCount) -> Simulator {
   Simulator(orchard, seed, count, likely_crew: best.crew.map(size => Headcount(size * 9 / 10)))
 }
 
-// The grower's plans cut down to the beds, and level crews from a full house down to nobody.
+// The grower's plans, and level crews from a full house down to nobody. Each is cut down to the
+// beds and brought up to the promises.
 fn Search.starting_crews(self) -> List<Crew> {
-  claim every crew in result { fits(crew, @simulator.orchard.beds) }
+  claim every crew in result { fits(crew, @simulator.orchard) }
 
   orchard = @simulator.orchard
-  var crews = orchard.plans.map(plan => plan.crew.map(size => Headcount(min(size, orchard.beds))))
+  var crews = orchard.plans.map(plan => {
+    List.filled_by(orchard.weeks(), week => orchard.bounded(week, plan.crew[week]))
+  })
+
   var level: Headcount = orchard.beds
   loop {
-    crews.push(List.filled(orchard.weeks(), level))
+    crews.push(List.filled_by(orchard.weeks(), week => orchard.bounded(week, level)))
     if level == 0 { return crews }
     level /= 2
   }
@@ -214,7 +218,7 @@ fn Search.try_moves(
 
   var helpful = List<Move>()
   for at, move in moves {
-    crew = move.apply(best.crew, step, @simulator.orchard.beds)
+    crew = move.apply(best.crew, step, @simulator.orchard)
     if not @may_try(crew) { continue }
     if not @is_billed(crew) { @add_bills(@crews_ahead(moves[at..], step, best.crew)) }
     if @keep_if_better(stance, crew, edit best) { helpful.push(move) }
@@ -233,7 +237,7 @@ fn Search.crews_ahead(self, moves: [Move], step: Int, from: Crew) -> List<Crew> 
   for at, move in moves {
     if crews.size == max_lookahead { break }
     if crews.size >= min_lookahead and move.first != moves[at - 1].first { break }
-    crew = move.apply(from, step, @simulator.orchard.beds)
+    crew = move.apply(from, step, @simulator.orchard)
     if not @is_billed(crew) and @may_try(crew) { crews.push(crew) }
   }
 
@@ -246,7 +250,7 @@ fn Search.crews_ahead(self, moves: [Move], step: Int, from: Crew) -> List<Crew> 
 type Move { kind: MoveKind, first: Size, last: Size, sign: Int }
 type MoveKind = run | shift | trade(Offer)
 
-fn Move.apply(self, crew: Crew, step: Int, beds: Headcount) -> Crew {
+fn Move.apply(self, crew: Crew, step: Int, orchard: Orchard) -> Crew {
   List.filled_by(crew.size, week => {
     direction = match @kind {
       :run => Int(@first <= week <= @last)
@@ -254,7 +258,7 @@ fn Move.apply(self, crew: Crew, step: Int, beds: Headcount) -> Crew {
       :trade(offer) => Int(@first <= week <= @last) - Int(offer.covers(week))
     }
 
-    Headcount((crew[week] + step * @sign * direction).clamp(0, beds))
+    orchard.bounded(week, crew[week] + step * @sign * direction)
   })
 }
 

@@ -1,7 +1,7 @@
 import sim
 import ./orchard { Block, Price }
 import ./plain_search
-import ./samples { any_crew, any_orchard, any_orchard_with_terms, block, steady }
+import ./samples { any_crew, any_orchard, any_orchard_with_terms, block, steady, with_any_promises }
 
 fn Simulator.bill(self, crew: Crew) -> Bill { @bills([crew])[0] }
 
@@ -111,7 +111,7 @@ test "looking ahead doesn't change the plans for the example" {
 }
 
 test "looking ahead doesn't change the plans for any orchard" (seed: Int) {
-  var orchard = any_orchard()
+  var orchard = if each(true, false) { with_any_promises(any_orchard()) } else { any_orchard() }
   orchard.plans.push(Plan { name: "given", crew: any_crew(orchard) })
   simulator = Simulator(orchard, seed, 2)
   expect propose(simulator).plans == plain_search.propose(simulator)
@@ -180,7 +180,7 @@ test "within the terms, no change to one offer is cheaper" (seed: Int) {
   if not orchard.limits_offers() { return }
   simulator = Simulator(orchard, seed, 2)
   found = propose(simulator).plans[0].crew
-  crews = edits_of(found, orchard.beds).filter(crew => is_allowed(orchard, crew))
+  crews = edits_of(found, orchard).filter(crew => is_allowed(orchard, crew))
   least = simulator.bill(found).total()
   expect simulator.bills(crews).all(bill => bill.total() >= least)
 }
@@ -235,4 +235,21 @@ test "on a small orchard with luck in it, no allowed plan at all is cheaper" {
   orchard.terms.shortest_contract_weeks = each(1, 3, 4, 5)
   orchard.terms.most_offers = each(1, 2, 3)
   expect_cheapest_allowed(orchard, 16)
+}
+
+fn promising(promised_jobs: Crew, take orchard: Orchard) -> Orchard {
+  Orchard { ..orchard, promised_jobs }
+}
+
+test "it keeps the promises, and adds jobs only where they pay" {
+  expect balanced_crew(promising([2, 2, 2, 0, 0], needing([0, 5, 1, 0, 3]))) == [2, 5, 2, 0, 3]
+}
+
+test "every plan that it proposes keeps the promises, whatever the terms" (seed: Int) {
+  var orchard = with_any_promises(any_orchard_with_terms())
+  orchard.plans.push(Plan { name: "given", crew: any_crew(orchard) })
+  for plan in propose(Simulator(orchard, seed, 2)).plans {
+    expect is_allowed(orchard, plan.crew)
+    for week, jobs in orchard.promised_jobs else [] { expect plan.crew[week] >= jobs }
+  }
 }
