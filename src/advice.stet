@@ -32,6 +32,11 @@ pub fn advise(
     every headcount in result.summaries[at].plan.crew { headcount <= simulator.orchard.beds }
   }
 
+  // No week of it has fewer jobs than were promised.
+  claim if result.recommended is some(at) and simulator.orchard.promised_jobs is some(promised) {
+    every week, headcount in result.summaries[at].plan.crew { headcount >= promised[week] }
+  }
+
   // It keeps both terms too.
   claim if result.recommended is some(at) { is_allowed(simulator.orchard, plans[at].crew) }
 

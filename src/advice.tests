@@ -29,6 +29,13 @@ test "a cheaper plan is passed over if it breaks either term" {
   expect advice.recommended == 1 and advice.offers.map(it => it.offer) == offers_of([3, 3])
 }
 
+test "a cheaper plan is passed over if it's one job short of a promise" {
+  orchard = Orchard { ..steady(2, [block(120, 0, 6)]), promised_jobs: [0, 2] }
+  plans = [Plan { name: "short", crew: [3, 1] }, Plan { name: "kept", crew: [3, 2] }]
+  advice = advise(Simulator(orchard, 1, 1), plans, Map())
+  expect advice.summaries[0].cost() < advice.summaries[1].cost() and advice.recommended == 1
+}
+
 test "a tie in cost goes to more hours, and then to the first plan" {
   plans = [200, 300, 300].map(hours => Merits { is_allowed: true, cost: 5, hours })
   expect choose(plans) == 1

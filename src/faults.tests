@@ -2,8 +2,13 @@ import ./orchard { max_weeks }
 import ./samples { block, steady }
 
 // There are 10 beds.
-fn faults(crew: [Headcount], shortest: Int = 1, most_offers: Int = max_weeks) -> List<Fault> {
-  var orchard = steady(crew.size, [block(10, 0, 5)])
+fn faults(
+  crew: [Headcount],
+  shortest: Int = 1,
+  most_offers: Int = max_weeks,
+  promised_jobs: List<Headcount>? = none,
+) -> List<Fault> {
+  var orchard = Orchard { ..steady(crew.size, [block(10, 0, 5)]), promised_jobs }
   orchard.terms.shortest_contract_weeks = shortest
   orchard.terms.most_offers = most_offers
   faults_of(orchard, crew)
@@ -21,7 +26,15 @@ test "offers are counted by their dates, and not by their sizes or the crew's ch
   expect faults([2, 0, 2], most_offers: 1) == [:too_many_offers]
 }
 
+test "exactly the promised jobs are enough, and one fewer in any week isn't" {
+  expect faults([2, 0, 3], promised_jobs: [2, 0, 3]).is_empty()
+  crew: List<Headcount> = each([1, 9, 9], [9, 9, 2], [0, 0, 0])
+  expect faults(crew, promised_jobs: [2, 0, 3]) == [:breaks_a_promise]
+}
+
 test "each fault is given, in order" {
+  expect faults([1, 11], shortest: 2, most_offers: 1, promised_jobs: [2, 0])
+    == [:too_few_beds, :jobs_too_short, :too_many_offers, :breaks_a_promise]
   expect faults([1, 11], shortest: 2, most_offers: 1)
     == [:too_few_beds, :jobs_too_short, :too_many_offers]
 }

@@ -3,7 +3,7 @@ import json
 import sim
 import server/scenarios { CommandResult, run_command }
 import ./orchard { Plan }
-import ./samples { any_crew, any_orchard, any_orchard_with_terms }
+import ./samples { any_crew, any_orchard, any_orchard_with_terms, with_any_promises }
 
 fn with_tool(scene: fn()) { scenarios.run(main, autostart: false, scene) }
 
@@ -81,6 +81,26 @@ test "a plan is marked with each reason that it isn't allowed" with scenarios {
 
 test "there are no offers if no job is worth the shortest contract" with scenarios {
   expect_report("nobody")
+}
+
+test "a cheaper plan that breaks a promise is marked, and passed over" with scenarios {
+  expect_report("promise_broken")
+}
+
+test "promises that the best plan meets exactly, or of no jobs, change nothing" with scenarios {
+  expect_report(each("promise_met", "promise_of_zeros"))
+}
+
+test "promises are kept even if nothing can be picked" with scenarios {
+  expect_report("promise_in_rain")
+}
+
+test "a broken promise comes after a plan's other reasons" with scenarios {
+  expect_report("promise_and_terms")
+}
+
+test "a job keeps a promise even while it's empty" with scenarios {
+  expect_report("promise_unfilled")
 }
 
 test "a name can't send codes to the terminal" with scenarios {
@@ -163,6 +183,35 @@ test "the offers keep the terms, add up to each week's jobs and pay their guaran
       expect number(it[2]) >= orchard.terms.shortest_contract_weeks
       expect number(it[4]) <= min(number(it[5]), number(it[6]))
     }
+  })
+}
+
+test "the recommended jobs keep any promises, and a plan is marked if it doesn't" (seed: u32)
+    with scenarios {
+  var orchard = with_any_promises(any_orchard_with_terms())
+  given = any_crew(orchard)
+  orchard.plans.push(Plan { name: "given", crew: given })
+  with_tool(() => {
+    output = run_command("- --seasons 2 --seed {seed}", input: json.encode(orchard)).stdout
+    weeks = table_after(output, "Recommended: ")[2..]
+    var falls_short = false
+    for week, jobs in orchard.promised_jobs else [] {
+      expect number(weeks[week][1]) >= jobs
+      if given[week] < jobs { falls_short = true }
+    }
+
+    expect output.count("breaks a promise\n") == Int(falls_short)
+  })
+}
+
+test "promising no jobs is the same as leaving the list out" (seed: u32) with scenarios {
+  var orchard = any_orchard_with_terms()
+  orchard.plans.push(Plan { name: "given", crew: any_crew(orchard) })
+  zeros = Orchard { ..orchard, promised_jobs: List.filled(orchard.weeks(), 0) }
+  with_tool(() => {
+    result = run_command("- --seasons 2 --seed {seed}", input: json.encode(orchard))
+    expect result.exit_code == 0
+    expect run_command("- --seasons 2 --seed {seed}", input: json.encode(zeros)) == result
   })
 }
 

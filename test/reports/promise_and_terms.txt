@@ -1,0 +1,33 @@
+160 bins to pick, with 5 beds. Figures are averages over 3 seasons.
+
+Plan      Beds  Bins lost  Fruit lost  Wages  Hiring  Total  Bad year  Sure hours
+rough        6        0.0           0  3,000     600  3,600     3,600        22.2  too few beds, jobs too short, too many offers, breaks a promise
+short        3        0.0           0  2,700     300  3,000     3,000        30.0  breaks a promise
+level        3        0.0           0  3,600     300  3,900     3,900        26.6
+balanced     3        0.0           0  3,000     300  3,300     3,300        28.5  recommended
+
+Bad year: nine seasons in ten cost no more than this in total.
+Sure hours: in nine seasons in ten, a picker's average week pays at least this many hours.
+
+Jobs in each plan
+Week of     rough  short  level  balanced
+2027-09-06      2      0      0         0
+2027-09-13      6      3      3         3
+2027-09-20      1      3      3         3
+2027-09-27      0      0      3         1
+
+Recommended: balanced
+Week of     Jobs  Filled  New hires  Bins picked  Hours worked  Sure hours
+2027-09-06     0     0.0        0.0          0.0             -           -
+2027-09-13     3     3.0        3.0        120.0          40.0          40
+2027-09-20     3     3.0        0.0         40.0          14.0          20
+2027-09-27     1     1.0        0.0          0.0           0.0          20
+
+Block  Bins  Picked  Spoiled  On the tree
+Gala    120   120.0      0.0          0.0
+Fuji     40    40.0      0.0          0.0
+
+Offers, with the pay of one picker who stays throughout
+From             Until  Weeks  Jobs  Guaranteed pay  Sure pay  Average pay  Sure hours
+2027-09-13  2027-10-03      3     1             900     1,200        1,200        26.6
+2027-09-13  2027-09-26      2     2             600       900          900        30.0
