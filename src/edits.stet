@@ -5,7 +5,7 @@ import ./orchard { Headcount, Orchard, Terms }
 type Crew = List<Headcount>
 
 // Each offer is dropped, started or ended in another week, moved whole, or merged into another.
-// Some of these repeat, and some break the terms.
+// Some of these repeat, and some break the terms, but none breaks a promise that the crew keeps.
 pub fn edits_of(crew: Crew, orchard: Orchard) -> List<Crew> {
   offers = offers_of(crew)
   var crews = List<Crew>()
@@ -19,12 +19,26 @@ pub fn edits_of(crew: Crew, orchard: Orchard) -> List<Crew> {
     }
 
     for other in others { crews.push(replaced(crew, offer, other, orchard)) }
+    if orchard.has_promises() { crews.append(fills_of(crew, offer)) }
   }
 
   crews
 }
 
-// The edits that come closer to keeping the terms. Dropping an offer that's at fault always does.
+// A promised job can't be dropped, so the weeks beside it may have to be brought up to it instead.
+// These bring the crew up to the offer's level from each earlier week, and until each later one.
+fn fills_of(crew: Crew, offer: Offer) -> List<Crew> {
+  level = crew[offer.first..offer.last + 1].min() else panic("an offer has a week")
+  List.filled_by(crew.size, until => {
+    run = Offer { ..offer, first: min(offer.first, until), last: max(offer.last, until) }
+    List.filled_by(crew.size, week => {
+      if run.covers(week) { max(crew[week], level) } else { crew[week] }
+    })
+  })
+}
+
+// The edits that come closer to keeping the terms. Dropping an offer that's at fault always does,
+// unless its jobs are promised.
 pub fn mends_of(orchard: Orchard, crew: Crew) -> List<Crew> {
   before = distance_from(orchard.terms, crew)
   edits_of(crew, orchard).filter(it => distance_from(orchard.terms, it) < before)

@@ -99,6 +99,10 @@ pub fn Orchard.promised(self, week: Size) -> Headcount {
   if @promised_jobs is some(jobs) { jobs[week] } else { 0 }
 }
 
+pub fn Orchard.has_promises(self) -> Bool {
+  @promised_jobs is some(jobs) and jobs.any(headcount => headcount > 0)
+}
+
 // The nearest to so many jobs that keeps the week's promise and fits the beds.
 pub fn Orchard.bounded(self, week: Size, jobs: Int) -> Headcount {
   Headcount(jobs.clamp(@promised(week), @beds))

@@ -225,13 +225,18 @@ test "whatever four weeks need, no allowed plan at all is cheaper" {
   }
 }
 
-test "on a small orchard with luck in it, no allowed plan at all is cheaper" {
+fn small_example() -> Orchard {
   var orchard = samples.example()
   orchard.beds = 4
   orchard.plans.clear()
   orchard.weather.rain_percent_by_week.truncate(5)
   for edit it in orchard.blocks { it.bins /= 12 }
   orchard.terms.cost_per_hire = 50
+  orchard
+}
+
+test "on a small orchard with luck in it, no allowed plan at all is cheaper" {
+  var orchard = small_example()
   orchard.terms.shortest_contract_weeks = each(1, 3, 4, 5)
   orchard.terms.most_offers = each(1, 2, 3)
   expect_cheapest_allowed(orchard, 16)
@@ -252,4 +257,34 @@ test "every plan that it proposes keeps the promises, whatever the terms" (seed:
     expect is_allowed(orchard, plan.crew)
     for week, jobs in orchard.promised_jobs else [] { expect plan.crew[week] >= jobs }
   }
+}
+
+test "it adds jobs to promises that break the terms by themselves" {
+  expect balanced_crew(promising([0, 0, 3, 0], needing([0, 1, 0, 0], shortest: 2))) == [0, 3, 3, 0]
+  expect balanced_crew(promising([3, 0, 2, 0], needing([1, 0, 0, 0], most_offers: 1)))
+    == [3, 3, 3, 0]
+}
+
+test "it joins the promises that are cheapest to join" {
+  orchard = needing([1, 0, 0, 0, 0, 0, 0, 0, 0], most_offers: 2)
+  expect balanced_crew(promising([9, 0, 0, 0, 0, 6, 9, 0, 5], orchard))
+    == [9, 0, 0, 0, 0, 9, 9, 9, 9]
+}
+
+test "whatever four weeks are promised, no allowed plan at all is cheaper" {
+  set_time_limit(120s)
+  (shortest, most_offers) = each((1, 52), (1, 1), (1, 2), (2, 52), (3, 2))
+  for sizes in all_crews(4, 2)[1..] {
+    var orchard = needing([0, 3, 0, 2], shortest, most_offers)
+    orchard.beds = 4
+    expect_cheapest_allowed(promising(sizes.map(size => Headcount(size * size)), orchard), 1)
+  }
+}
+
+test "on a small orchard with luck and promises, no allowed plan at all is cheaper" {
+  var orchard = small_example()
+  orchard.terms.shortest_contract_weeks = each(1, 3)
+  orchard.terms.most_offers = each(1, 2, 52)
+  promised_jobs: Crew = each([3, 3, 3, 3, 2], [4, 0, 1, 0, 3], [0, 0, 0, 0, 4])
+  expect_cheapest_allowed(promising(promised_jobs, orchard), 16)
 }
