@@ -34,7 +34,7 @@ pub fn advise(
 
   // No week of it has fewer jobs than were promised.
   claim if result.recommended is some(at) and simulator.orchard.promised_jobs is some(promised) {
-    every week, headcount in result.summaries[at].plan.crew { headcount >= promised[week] }
+    every week, jobs in promised { result.summaries[at].plan.crew[week] >= jobs }
   }
 
   // It keeps both terms too.

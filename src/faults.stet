@@ -24,8 +24,8 @@ pub fn faults_of(orchard: Orchard, crew: [Headcount]) -> List<Fault> {
   }
 
   if offers.size > orchard.terms.most_offers { faults.push(:too_many_offers) }
-  for week, headcount in crew {
-    if headcount < orchard.promised(week) { faults.push_unique(:breaks_a_promise) }
+  for week in 0..orchard.weeks() {
+    if crew[week] < orchard.promised(week) { faults.push_unique(:breaks_a_promise) }
   }
 
   faults
@@ -52,7 +52,7 @@ pub spec fn has_short_contract(orchard: Orchard, crew: [Headcount]) -> Bool {
 }
 
 pub spec fn keeps_promises(orchard: Orchard, crew: [Headcount]) -> Bool {
-  if orchard.promised_jobs is some(jobs) {
-    every week, headcount in crew { week < jobs.size and headcount >= jobs[week] }
+  if orchard.promised_jobs is some(promised) {
+    every week, jobs in promised { week < crew.size and crew[week] >= jobs }
   }
 }

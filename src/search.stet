@@ -2,7 +2,7 @@
 part reshape
 
 import ./edits { edits_of, mends_of }
-import ./faults { is_allowed }
+import ./faults { is_allowed, keeps_promises }
 import ./offers { Offer, offers_of }
 import ./orchard { Headcount, Orchard, Plan }
 import ./outcome { Bill }
@@ -27,7 +27,7 @@ type Search {
 fn packed(crew: Crew) -> List<u16> { crew.map(size => u16(size)) }
 
 spec fn fits(crew: [Headcount], orchard: Orchard) -> Bool {
-  every week, headcount in crew { orchard.promised(week) <= headcount <= orchard.beds }
+  (every headcount in crew { headcount <= orchard.beds }) and keeps_promises(orchard, crew)
 }
 
 spec fn Search.admits(self, crew: [Headcount]) -> Bool {
