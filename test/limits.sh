@@ -31,6 +31,12 @@ orchard 52 10 10 | sed 's/"terms": {/&"shortest_contract_weeks": 52, "most_offer
 pay=87,360,000,000
 tail -n 1 out | grep -q "^2027-01-01  2027-12-30  *52  *10  $pay  $pay  $pay  *168.0$"
 
+# Every bed is promised in every other week, so one offer has to fill the weeks between too.
+promised=$(yes 0,5000 | head -n 26 | paste -sd, -)
+orchard 52 10 5000 | sed 's/"terms": {/"promised_jobs": ['"$promised"'], &"most_offers": 1, /' |
+  "$PROGRAM" - --seasons 17 > out
+tail -n 1 out | grep -q '^2027-01-08  2027-12-30  *51  *5000 '
+
 orchard 4 1000 5000 | "$PROGRAM" - --seasons 17 > out
 grep -q '^1,000,000,000 bins to pick' out
 grep -q '^balanced  *5000 .* recommended$' out
