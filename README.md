@@ -41,9 +41,16 @@ A contract is one job's unbroken run of weeks, and contracts with the same dates
 Nine seasons in ten reach its sure pay, and its sure hours are that pay's hours a week. All are
 rounded down.
 
-A plan is allowed if it fits the beds, and keeps `shortest_contract_weeks` and `most_offers`. The
-search proposes only those. Your own are played as written, and marked if they have `too few beds`,
-`jobs too short` or `too many offers`.
+A plan is allowed if it fits the beds, and keeps `shortest_contract_weeks`, `most_offers` and
+`promised_jobs`. The search proposes only those. Your own are played as written, and marked with any
+of `too few beds`, `jobs too short`, `too many offers` and `breaks a promise`.
+
+If you've already given some people their dates, list the fewest jobs that each week may have:
+
+    "promised_jobs": [12, 12, 12, 12, 12, 12, 12, 12, 8, 8]
+
+They're part of the week's crew, with the same costs and pay as any other job, and count whether or
+not they're filled. The search adds to them wherever that pays, or the terms call for it.
 
 It exits with 2 for a wrong option or file, and with 3 if the report can't be written.
 
@@ -69,6 +76,7 @@ Start from [examples/orchard.json](examples/orchard.json). Fields marked * can b
 | `blocks[].name`, `bins`, `bin_value` | Each block's crop, and what a lost bin costs. Up to 1,000 blocks of a million bins |
 | `blocks[].ripe_from`, `ripe_until` | Its likely window. What's unpicked after the last day spoils, and the block that spoils first is the most urgent |
 | `blocks[].shift_days`* | How far its window can move, on top of the year's shift |
+| `promised_jobs`* | The fewest jobs that each week may have. Give a whole number for every week of the harvest, from 0 to `beds` |
 | `plans`* | Your own plans to compare, each with a `name` and a `crew` size for every week |
 
 ## What's proved, and what's tested
@@ -99,9 +107,10 @@ are about that. The SIMD lanes, which the search goes by, are checked against it
 - Lost fruit, wages and hiring are the averages of the seasons' bills, to the cent. The wages cover
   the guarantee for the jobs that are shown as filled, apart from rounding, and no sure hours are
   under it.
-- The recommended plan never has more jobs in a week than there are beds, a contract that's too
-  short or too many offers, and no allowed plan in the report is cheaper. One is recommended if any
-  is allowed. The search proposes only allowed plans, and always leaves one to recommend.
+- The recommended plan never has more jobs in a week than there are beds, fewer than were promised,
+  a contract that's too short or too many offers, and no allowed plan in the report is cheaper. One
+  is recommended if any is allowed, and filling every bed in every week always is. The search
+  proposes only allowed plans, and always leaves one to recommend.
 
 **Proved of the offers:**
 - They have the dates of the recommended plan's contracts, each once and in order. In every week,
@@ -131,6 +140,7 @@ rules out a panic.
   Each of the three limits on an F32 is tried at its edge, and a bill with everything at its limit.
 - Reading the file, the odds of the draws, how fast pickers learn, turnover, hiring costs, the bad
   year, the other weekly averages, and which hours are the sure ones.
+- That promising no jobs gives the same report as leaving `promised_jobs` out.
 - How good the search's plans are. It climbs from good plans to better ones, by small changes and
   large ones, so it can miss the very cheapest. On 4,500 generated orchards, slower searches saved
   over 1% on about one in ninety, and 7% at most. It starts from your own plans too, so add any that
@@ -138,6 +148,9 @@ rules out a panic.
 - How good they are within the terms, where it also moves, merges, drops and replaces whole offers.
   On 2,040 generated orchards with terms, slower searches saved over 1% on four, and 6.4% at most.
   On 1,020 of the same kinds without terms, they saved over 1% on 17, and 16% at most.
+- How good they are with promises. On 4,000 generated orchards, half of them with terms, annealing
+  saved over 1% on 9, and 3% at most. On the same ones without promises, it saved over 1% on 40, and
+  6.3% at most.
 
 ## Speed
 On four cores with AVX-512, the example takes 0.07 s. [examples/large.json](examples/large.json) has
@@ -152,6 +165,9 @@ answer, lower `--seasons`.
 A term that could rule out a plan adds a second search. The examples then take two to four times as
 long. That whole year takes 30 s and 280 MB, and other years have taken up to ten times as long as
 without terms.
+
+Promises alone add no time. With a term too, a year whose promises jumped about from week to week
+took up to 80 s, or ten times as long as without them.
 
 ## The code
 In src/, `orchard` reads the file and `season` draws the luck. `plain` and `crop` define a season's
