@@ -1,0 +1,75 @@
+# Reviews
+
+## 2027-01-07, at 94067f1
+One bug was found, in the search. No figure in a report was found to be wrong.
+
+### Bug: with no rain, the recommended plan can cost over three times as much as a plain one
+**Input.** Run this with no options:
+
+    {"first_day": "2027-09-06", "beds": 45,
+     "weather": {"rain_percent_by_week": [0, 0, 0, 0, 0, 0, 0, 0]},
+     "terms": {"days_per_week": 5, "hours_per_day": 8, "guaranteed_hours": 40, "hourly_wage": 15},
+     "pickers": {"starting_bins_per_hour": 0.375, "full_bins_per_hour": 1.5, "days_to_full_speed": 3,
+                 "weekly_quit_percent": 0, "weeks_to_replace": 0},
+     "blocks": [
+      {"name": "Gala", "bins": 202, "bin_value": 100, "ripe_from": "2027-09-13", "ripe_until": "2027-09-17"},
+      {"name": "Fuji", "bins": 1579, "bin_value": 480, "ripe_from": "2027-10-18", "ripe_until": "2027-10-25"}]}
+
+**The right answer** costs about 25,800, or less. The crew `[0, 5, 0, 0, 0, 0, 38, 0]` fits the beds
+and picks every bin, for 43 weeks of pay at 600. Given it in `plans`, the program agrees, and
+recommends it.
+
+**What it did.** It showed one plan, and recommended it: `[0, 22, 22, 22, 22, 22, 22, 22]`, at
+**92,400**. That pays 22 people for four weeks in which nothing is ripe. README.md allowed that the
+search "can miss the very cheapest", but by 7% or 16% in its trials. Here 72% could be saved.
+
+The same orchard, with one change each:
+
+| Change | Recommended | A cheaper allowed plan |
+|-|-|-|
+| `"beds": 38` | 37,200, so seven more beds add 55,200 | 25,800, as above |
+| `"promised_jobs": [0, 5, 0, 0, 0, 0, 0, 0]` | 92,400 | 25,800, as above |
+| `"cost_per_hire": 600` | 105,600 | 51,600, with the same crew |
+| `"shortest_contract_weeks": 2` | 84,600 | 42,000: `[0, 5, 5, 0, 0, 0, 30, 30]` |
+
+**A second input,** with one block and no learning:
+
+    {"first_day": "2027-09-06", "beds": 60, "weather": {"rain_percent_by_week": [0, 0, 0]},
+     "terms": {"days_per_week": 5, "hours_per_day": 8, "guaranteed_hours": 40, "hourly_wage": 25},
+     "pickers": {"starting_bins_per_hour": 1.5, "full_bins_per_hour": 1.5, "days_to_full_speed": 1,
+                 "weekly_quit_percent": 0, "weeks_to_replace": 0},
+     "blocks": [
+      {"name": "Gala", "bins": 825, "bin_value": 480, "ripe_from": "2027-09-10", "ripe_until": "2027-09-20"}]}
+
+Fourteen people pick 840 bins in the middle week, so `[0, 14, 0]` loses nothing and costs 14,000.
+The program recommends `[9, 9, 15]`, at 33,000.
+
+**How common it is.** Both inputs were tuned to make the miss large, and both misses go away at 1%
+rain. Untuned, on 4,000 orchards with no luck, one or two dear blocks and a guarantee of 30 or 40
+hours, over 7% could be saved on 40, and 35% at most. With rain and quitting, the most that was
+found was 2% on 2,000 untuned orchards, and 7% by tuning.
+
+### For the owner to decide
+- **Should a plan be able to get around `weeks_to_replace`?** Planned jobs are always filled on
+  time, so a plan can end its empty jobs and open them again a week later. In examples/orchard.json,
+  set `weekly_quit_percent` to 20, `weeks_to_replace` to 10 and `cost_per_hire` to 100, and remove
+  the plans. The advice is to go from 36 jobs to 6 in the week of 4 October, with fruit spoiling,
+  and then to hire 30 people, though the file says that replacing one takes ten weeks.
+- **Should a file whose fruit is never ripe in its weeks get a warning?** With last year's
+  `first_day`, 2026-08-23, the example exits with 0 and recommends hiring nobody. All 5,600 bins are
+  shown as lost, but nothing says why.
+- **Is the time on long harvests acceptable?** With a term and promises, at the default 1,000
+  seasons on four cores, a year of 1,000 blocks and 5,000 beds took 173 s. One of 26 weeks, 20 blocks
+  and 5,000 beds, with no guarantee or hiring cost, took 81 s. Nothing is printed meanwhile.
+
+### What was tried
+- The 16 given cases, which all pass.
+- 20,000 orchards with no luck, against a separate model. Every plan's costs and marks, and every
+  offer, matched. No recommended plan broke the beds, a term or a promise, and promising all zeros
+  changed no report. The cheapest plan was found by trying every one, or by annealing.
+- The example with promises and heavy turnover, against a separate model with its own random draws.
+  The averages, the bad year, the sure hours and the offers' pay were all within 1%.
+- 5,000 orchards with fields at their limits. None crashed. One was stopped after 60 s: it had 5,000
+  beds, a term, and everyone quitting every week.
+- Bad lists of promises, repeated and misplaced fields, far dates, odd names, other encodings, a file
+  cut short or given twice, a link, a folder, a full disk, one core, and a report piped back in.
