@@ -89,11 +89,11 @@ are about that. The SIMD lanes, which the search goes by, are checked against it
 - Fruit is picked only within its window, on a dry working day, and never while a more urgent block
   has ripe fruit left. A season keeps only totals, so the claim is that days which follow these
   rules add up to each block's and each week's bins ([src/diary.stet](src/diary.stet)).
-- Each window is the grower's, moved no further than the shifts allow, and the blocks are ranked by
-  urgency as NOTES.md says.
-- Ripe fruit is left on a dry working day only if the crew has picked what as many beginners would.
-  A week's hours are enough for its bins at full speed, and fit in its dry working days. The exact
-  pace between those bounds, and the exact hours, are only tested.
+- Each window is the grower's, moved no further than the shifts allow. The most urgent block is the
+  one that spoils first, then the one with the higher `bin_value`, and then the first listed.
+- If ripe fruit is left after a dry working day, the crew has picked at least what as many beginners
+  would. Over a week it never beats full speed, and its hours fit in the dry working days. The exact
+  pace and hours are only tested.
 - However slow the pickers are, they go out to ripe fruit on a dry working day, work until the day
   or the fruit runs out, and get faster. This is proved of each day, and not of the week's totals.
 - A week pays the guarantee or the hours worked, whichever is more, and the season's wages are those
@@ -102,27 +102,27 @@ are about that. The SIMD lanes, which the search goes by, are checked against it
 
 **Proved of each plan's figures:**
 - They count as many seasons as were asked for, and each bin once in each. A block's three averages
-  add up to its crop, and each is within a tenth of a bin of the true one. So are the bins lost
-  in all.
+  add up to its crop. They and the bins lost are each within a tenth of a bin of the true average.
 - Lost fruit, wages and hiring are the averages of the seasons' bills, to the cent. The wages cover
   the guarantee for the jobs that are shown as filled, apart from rounding, and no sure hours are
   under it.
-- The recommended plan never has more jobs in a week than there are beds, fewer than were promised,
-  a contract that's too short or too many offers, and no allowed plan in the report is cheaper. One
-  is recommended if any is allowed, and filling every bed in every week always is. The search
-  proposes only allowed plans, and always leaves one to recommend.
+- The recommended plan is allowed: it fits the beds and keeps the promises in every week, and has
+  neither too short a contract nor too many offers. So is every plan that the search proposes.
+- Some plan is always recommended, and no allowed plan in the report is cheaper. One that isn't in
+  the report may be.
 
 **Proved of the offers:**
-- They have the dates of the recommended plan's contracts, each once and in order. In every week,
+- They have the weeks of the recommended plan's contracts, each once and in order. In every week,
   those that cover it add up to exactly the plan's jobs.
 - Guaranteed pay is the guarantee for all the weeks, rounded down. Sure and average pay are never
   below it.
 - Average pay is the seasons' average, rounded down, and at most one season in ten pays less than
-  the sure pay. That sure pay is the most that can be promised, and its hours, are only tested.
+  the sure pay. Both go by the hours that were recorded for each season. It's only tested that those
+  are the hours that the season paid, that sure pay is as high as it can be, and that sure hours
+  match it.
 
-These proofs end at the figures. That each plan is handed its own seasons' results, that each
-season's weekly hours are kept together, and the printing of the tables, are only tested. No proof
-rules out a panic.
+These proofs end at the figures. It's only tested that each plan is handed its own seasons' results,
+and that the tables print the right figures, dates and marks. No proof rules out a crash.
 
 **Checked on every run,** which stops if the lanes and the plain run differ:
 - Every season of every plan in the report is played by both.
@@ -142,9 +142,10 @@ rules out a panic.
   year, the other weekly averages, and which hours are the sure ones.
 - That promising no jobs gives the same report as leaving `promised_jobs` out.
 - How good the search's plans are. It climbs from good plans to better ones, by small changes and
-  large ones, so it can miss the very cheapest. On 4,500 generated orchards, slower searches saved
-  over 1% on about one in ninety, and 7% at most. It starts from your own plans too, so add any that
-  you think it has missed.
+  large ones, so it can miss the cheapest. On 4,500 generated orchards, slower searches saved over
+  1% on about one in ninety, and 7% at most. These figures and those below aren't limits: with no
+  rain, it has recommended a plan at over three times the cost of another ([REVIEWS.md](REVIEWS.md)).
+  It starts from your own plans too, so add any that you think it has missed.
 - How good they are within the terms, where it also moves, merges, drops and replaces whole offers.
   On 2,040 generated orchards with terms, slower searches saved over 1% on four, and 6.4% at most.
   On 1,020 of the same kinds without terms, they saved over 1% on 17, and 16% at most.
