@@ -103,6 +103,15 @@ test "a job keeps a promise even while it's empty" with scenarios {
   expect_report("promise_unfilled")
 }
 
+test "nobody is kept through weeks with nothing ripe, if a larger crew later is cheaper"
+    with scenarios {
+  expect_report(each("idle_weeks", "idle_weeks_promised"), options: "")
+}
+
+test "a window's one full week is picked by more people, and not its ends too" with scenarios {
+  expect_report("one_full_week", options: "")
+}
+
 test "a name can't send codes to the terminal" with scenarios {
   with_tool(() => {
     scenarios.write_file("in", small_orchard.replace(`"name": "`, `"name": "\u001b[2J`))

@@ -288,3 +288,26 @@ test "on a small orchard with luck and promises, no allowed plan at all is cheap
   promised_jobs: Crew = each([3, 3, 3, 3, 2], [4, 0, 1, 0, 3], [0, 0, 0, 0, 4])
   expect_cheapest_allowed(promising(promised_jobs, orchard), 16)
 }
+
+const idle_weeks: [u8] = embed "../test/reports/idle_weeks.json"
+
+test "it doesn't pay for idle weeks, with fewer beds or a shortest contract either" {
+  var orchard = Orchard.parse(idle_weeks)
+  orchard.beds = each(38, 45)
+  expect balanced_crew(orchard) == [0, 5, 0, 0, 0, 0, 38, 0]
+
+  orchard.terms.shortest_contract_weeks = 2
+  simulator = Simulator(orchard, 1, 1)
+  expect simulator.bill(balanced_crew(orchard)).total()
+    <= simulator.bill([0, 5, 5, 0, 0, 0, 30, 30]).total()
+}
+
+fn is_within_one_percent(bill: Bill, least: i128) -> Bool { 100 * bill.total() <= 101 * least }
+
+const five_blocks: [u8] = embed "../test/five_blocks.json"
+
+test "in rain and with quitting, it gives up a cheap block to end the harvest sooner" {
+  simulator = prepare(Orchard.parse(five_blocks), each(1..=8), 1000)
+  found = simulator.bill(propose(simulator).plans[0].crew)
+  expect is_within_one_percent(found, simulator.bill([0, 3, 3, 3, 3, 9, 9, 9, 0, 0]).total())
+}
