@@ -1,4 +1,5 @@
 // Orchards and helpers for the other modules' tests.
+import random
 import sim
 import tasks
 import time
@@ -97,6 +98,32 @@ pub fn with_any_promises(take orchard: Orchard) -> Orchard {
   most = Sim.below(orchard.beds + 1)
   jobs = List.filled_by(orchard.weeks(), _ => Headcount(sim.one_of([most, 0, Sim.below(most + 1)])))
   Orchard { ..orchard, promised_jobs: jobs }
+}
+
+// A block or two that are well worth picking, with windows that cut across the weeks. Idle hours
+// are paid and beginners are slow, so a job costs far more for each bin in some weeks than others.
+// The seed draws it, and not `Sim`, which favors blocks so small that one picker clears them.
+pub fn uneven_orchard(seed: Int, weeks: Size, beds: Headcount) -> Orchard {
+  var rng = random.new(seed)
+  var orchard = steady(weeks, List.filled_by(rng.between(1, 2), _ => {
+    first = rng.below(7 * weeks - 7)
+    block(rng.between(10 * beds, 50 * beds), first, first + rng.between(6, 12), 480)
+  }))
+
+  orchard.beds = beds
+  orchard.terms.guaranteed_hours = 10 * rng.between(2, 4)
+  orchard.terms.cost_per_hire = Price.units(20_000 * rng.below(3))
+  orchard.pickers.starting_bins_per_hour = BinsPerHour.units(250 * rng.between(1, 4))
+  orchard.pickers.days_to_full_speed = rng.between(1, 10)
+  if rng.below(4) == 0 {
+    orchard.weather.rain_percent_by_week.fill(15)
+    orchard.pickers.weekly_quit_percent = 4
+  }
+
+  if rng.below(4) == 0 { orchard.terms.shortest_contract_weeks = 2 }
+  if rng.below(4) == 0 { orchard.terms.most_offers = rng.between(1, 3) }
+  if rng.below(4) > 0 { return orchard }
+  Orchard { ..orchard, promised_jobs: List.filled_by(weeks, _ => Headcount(rng.below(2))) }
 }
 
 pub fn any_crew(orchard: Orchard) -> List<Headcount> {

@@ -1,7 +1,10 @@
 import sim
+import time
 import ./orchard { Block, Price }
 import ./plain_search
-import ./samples { any_crew, any_orchard, any_orchard_with_terms, block, steady, with_any_promises }
+import ./samples {
+  any_crew, any_orchard, any_orchard_with_terms, block, steady, uneven_orchard, with_any_promises,
+}
 
 fn Simulator.bill(self, crew: Crew) -> Bill { @bills([crew])[0] }
 
@@ -310,4 +313,34 @@ test "in rain and with quitting, it gives up a cheap block to end the harvest so
   simulator = prepare(Orchard.parse(five_blocks), each(1..=8), 1000)
   found = simulator.bill(propose(simulator).plans[0].crew)
   expect is_within_one_percent(found, simulator.bill([0, 3, 3, 3, 3, 9, 9, 9, 0, 0]).total())
+}
+
+fn expect_no_far_cheaper(orchard: Orchard, crews: [Crew]) {
+  simulator = Simulator(orchard, 1, 4)
+  found = simulator.bill(propose(simulator).plans[0].crew)
+  allowed = crews.filter(crew => is_allowed(orchard, crew))
+  for bill in simulator.bills(allowed) { expect is_within_one_percent(found, bill.total()) }
+}
+
+test "however the windows cut across a short harvest, no allowed plan saves over 1%" {
+  set_time_limit(120s)
+  (weeks, beds) = each((3, 15), (4, 6))
+  expect_no_far_cheaper(uneven_orchard(each(0..100), weeks, beds), all_crews(weeks, beds))
+}
+
+test "in a longer harvest, no plan that hires only for ripe fruit saves over 1%" {
+  set_time_limit(120s)
+  orchard = uneven_orchard(each(0..100), weeks: 8, beds: 4)
+  var crews: List<Crew> = [[]]
+  for week in 0..orchard.weeks() {
+    has_fruit = orchard.blocks.any(it => {
+      time.days_between(orchard.first_day, it.ripe_from) < 7 * week + 5
+        and time.days_between(orchard.first_day, it.ripe_until) >= 7 * week
+    })
+
+    sizes = if has_fruit { all_crews(1, orchard.beds) } else { [[orchard.promised(week)]] }
+    crews = crews.flat_map(crew => sizes.map(size => crew + size))
+  }
+
+  expect_no_far_cheaper(orchard, crews)
 }
