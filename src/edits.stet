@@ -1,4 +1,5 @@
 // The ways to change one of a crew's offers, for the search to weigh.
+import random
 import ./offers { Offer, offers_of }
 import ./orchard { Headcount, Orchard, Terms }
 
@@ -49,6 +50,77 @@ fn distance_from(terms: Terms, crew: Crew) -> Int {
   offers = offers_of(crew)
   offers.sum(offer => max(terms.shortest_contract_weeks - offer.weeks(), 0))
     + max(offers.size - terms.most_offers, 0)
+}
+
+type EditKind = resize_run | resize_offer | replace_offer | match_next_week | move_to_near_week
+
+// One edit, drawn at random. It may change nothing or break the terms, but it keeps to the beds and
+// the promises.
+pub fn random_edit(edit rng: random.Rng, crew: Crew, orchard: Orchard) -> Crew {
+  week = rng.below(crew.size)
+  jobs = random_jobs(edit rng, orchard.beds)
+  match rng.choice(EditKind.all) else panic("there are kinds of edit") {
+    :resize_run => {
+      run = random_run(edit rng, crew.size, jobs)
+      resized(edit rng, crew, run, orchard)
+    }
+    :resize_offer => {
+      offer = rng.choice(offers_of(crew)) else return crew
+      resized(edit rng, crew, Offer { ..offer, jobs }, orchard)
+    }
+    :replace_offer => {
+      offer = rng.choice(offers_of(crew)) else return crew
+      var other = random_run(edit rng, crew.size, 0)
+
+      // The new offer has about as many weeks of work as the old one, or none.
+      if rng.below(3) > 0 {
+        other.jobs =
+          Headcount(min(max(offer.jobs * offer.weeks() / other.weeks(), 1), orchard.beds))
+      }
+
+      replaced(crew, offer, other, orchard)
+    }
+    :match_next_week => {
+      near = week_near(edit rng, week, 1, crew.size)
+      replaced(crew, one_week(week, crew[week]), one_week(week, crew[near]), orchard)
+    }
+    :move_to_near_week => {
+      // Fewer jobs may do the same work there.
+      moved = if rng.below(2) == 0 { crew[week] } else { min(jobs, crew[week]) }
+      needed = Headcount(min(rng.between(0, moved + 1), orchard.beds))
+      near = week_near(edit rng, week, 2, crew.size)
+      replaced(crew, one_week(week, moved), one_week(near, needed), orchard)
+    }
+  }
+}
+
+// Up to all the beds, or half of them, and so on, so that small edits are common too.
+fn random_jobs(edit rng: random.Rng, beds: Headcount) -> Headcount {
+  most = max(beds >> rng.below(6), 1)
+  Headcount(rng.between(1, most))
+}
+
+// Runs of a week or two are favored.
+fn random_run(edit rng: random.Rng, weeks: Size, jobs: Headcount) -> Offer {
+  one = rng.below(weeks)
+  other = if rng.below(3) == 0 { week_near(edit rng, one, 1, weeks) } else { rng.below(weeks) }
+  Offer { first: min(one, other), last: max(one, other), jobs }
+}
+
+fn week_near(edit rng: random.Rng, week: Size, reach: Size, weeks: Size) -> Size {
+  rng.between(max(week - reach, 0), min(week + reach, weeks - 1))
+}
+
+fn one_week(week: Size, jobs: Headcount) -> Offer { Offer { first: week, last: week, jobs } }
+
+// The run's jobs are either added or taken away.
+fn resized(edit rng: random.Rng, crew: Crew, run: Offer, orchard: Orchard) -> Crew {
+  nobody = Offer { ..run, jobs: 0 }
+  if rng.below(2) == 0 {
+    replaced(crew, nobody, run, orchard)
+  } else {
+    replaced(crew, run, nobody, orchard)
+  }
 }
 
 // Any jobs that would have no bed are left out, and any that are promised stay.

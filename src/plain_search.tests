@@ -1,5 +1,7 @@
 // The search without its tuning, which bills one crew at a time. search.stet has to propose the
 // same plans, if the orchard has no shortest contract and no limit on its offers.
+import ./annealing { annealed_crews }
+import ./offers { offers_of }
 import ./orchard { Headcount, Plan }
 import ./outcome { Bill }
 import ./simulator { Simulator }
@@ -20,17 +22,14 @@ type Search { simulator: read Simulator, bills: Map<Crew, Bill> }
 pub fn propose(simulator: Simulator) -> List<Plan> {
   given = simulator.orchard.plans
   var search = Search { simulator, bills: Map() }, plans = List<Plan>()
-  var starts = search.starting_crews(), found = Map<Stance, Crew>(), is_settled = false
-  while not is_settled {
-    is_settled = true
-    for stance in Stance.all {
-      start = search.best_of(stance, starts).crew
-      if found.get(stance) == start { continue }
-      found[stance] = search.climb_and_leap(stance, start)
-      starts.push(found[stance])
-      is_settled = false
-    }
-  }
+  var starts = search.starting_crews(), found = Map<Stance, Crew>()
+  search.settle(edit starts, edit found)
+
+  annealed = annealed_crews(simulator)
+  cheapest = search.best_of(:balanced, annealed).crew
+  starts.extend(annealed)
+  starts.push(search.climb(:balanced, cheapest, offer_moves(cheapest)))
+  search.settle(edit starts, edit found)
 
   for stance, crew in found {
     if given.all(plan => plan.crew != crew) and plans.all(plan => plan.crew != crew) {
@@ -39,6 +38,21 @@ pub fn propose(simulator: Simulator) -> List<Plan> {
   }
 
   plans
+}
+
+// Climbs until each stance's own crew is the best that it has to start from.
+fn Search.settle(edit self, edit starts: List<Crew>, edit found: Map<Stance, Crew>) {
+  var is_settled = false
+  while not is_settled {
+    is_settled = true
+    for stance in Stance.all {
+      start = @best_of(stance, starts).crew
+      if found.get(stance) == start { continue }
+      found[stance] = @climb_and_leap(stance, start)
+      starts.push(found[stance])
+      is_settled = false
+    }
+  }
 }
 
 // No week has more jobs than beds, or fewer than were promised.
@@ -90,8 +104,9 @@ fn Search.best_of(edit self, stance: Stance, starts: [Crew]) -> Best {
 
 // Climbs, and then again whenever a run of all the beds, or half of them and so on, helps.
 fn Search.climb_and_leap(edit self, stance: Stance, start: Crew) -> Crew {
-  var best = @best_of(stance, [@climb(stance, start)]), step: Int = @simulator.orchard.beds
-  runs = all_moves(start.size).filter(move => move.sum() != 0)
+  moves = all_moves(start.size)
+  var best = @best_of(stance, [@climb(stance, start, moves)]), step: Int = @simulator.orchard.beds
+  runs = moves.filter(move => move.sum() != 0)
   while step > max((best.crew.max() else 0) / 4, 1) {
     if not @try_moves(stance, runs, step, edit best).is_empty() {
       return @climb_and_leap(stance, best.crew)
@@ -104,9 +119,8 @@ fn Search.climb_and_leap(edit self, stance: Stance, start: Crew) -> Crew {
 }
 
 // Improves on `start` in ever smaller steps, until no change of one picker helps.
-fn Search.climb(edit self, stance: Stance, start: Crew) -> Crew {
+fn Search.climb(edit self, stance: Stance, start: Crew, moves: [Move]) -> Crew {
   var best = Best { crew: start, score: @score(stance, start) }
-  moves = all_moves(best.crew.size)
   var step = max((best.crew.max() else 0) / 4, 1)
   loop {
     // Few moves help, and those tend to help again, so they're retried before all the others are.
@@ -147,6 +161,22 @@ fn all_moves(weeks: Size) -> List<Move> {
         moves.push(List.filled_by(weeks, week => sign * Int(first <= week <= last)))
         if first == last { continue }
         moves.push(List.filled_by(weeks, week => sign * (Int(week == first) - Int(week == last))))
+      }
+    }
+  }
+
+  moves
+}
+
+// More or fewer jobs in each offer, and jobs that go from it to each later one.
+fn offer_moves(crew: Crew) -> List<Move> {
+  runs = offers_of(crew).map(offer => List.filled_by(crew.size, week => Int(offer.covers(week))))
+  var moves = List<Move>()
+  for at, run in runs {
+    for sign in [-1, 1] {
+      moves.push(run.map(it => sign * it))
+      for later in runs[at + 1..] {
+        moves.push(List.filled_by(crew.size, week => sign * (run[week] - later[week])))
       }
     }
   }

@@ -12,6 +12,7 @@ fn Search.allowed_peaks(edit self, crews: [Crew]) -> List<Crew> {
   if not orchard.limits_offers() { return allowed }
 
   @keeps_terms = true
+  @peaks.clear()
   for stance in Stance.all {
     var best = @best_of(stance, allowed)
     if @try_crews(stance, @mended(stance, crews), edit best) { allowed.push(best.crew) }

@@ -1,6 +1,8 @@
-// Finds good hiring plans by hill climbing. It only proposes them: advice.stet does the choosing.
+// Finds good hiring plans by hill climbing, from level crews and from annealed ones. It only
+// proposes them: advice.stet does the choosing.
 part reshape
 
+import ./annealing { annealed_crews }
 import ./edits { edits_of, mends_of }
 import ./faults { is_allowed, keeps_promises }
 import ./offers { Offer, offers_of }
@@ -20,7 +22,8 @@ pub type Crew = List<Headcount>
 type Search {
   simulator: read Simulator,
   bills: Map<List<u16>, Bill>,
-  keeps_terms: Bool = false,  // At first only the beds and the promises limit it.
+  keeps_terms: Bool = false,          // At first only the beds and the promises limit it.
+  peaks: Map<Stance, Score> = Map(),  // where each stance's last climb ended
 }
 
 // Thousands of crews are remembered, so they're kept small.
@@ -49,7 +52,8 @@ pub fn propose(simulator: Simulator) -> Proposal {
   var search = Search { simulator, bills: Map() }, plans = List<Plan>()
   var starts = search.starting_crews()
   search.add_peaks(edit starts)
-  allowed = search.allowed_peaks(starts)
+  var allowed = search.allowed_peaks(starts)
+  search.add_distant_peaks(edit allowed)
   for stance in Stance.all {
     crew = search.best_of(stance, allowed).crew
     if given.all(plan => plan.crew != crew) and plans.all(plan => plan.crew != crew) {
@@ -145,23 +149,37 @@ fn Search.add_peaks(edit self, edit crews: List<Crew>) {
   claim every crew in crews { @admits(crew) }
 
   moves = all_moves(@simulator.orchard.weeks())
-  var peaks = Map<Stance, Score>()
   loop {
     known = crews.size
     for stance in Stance.all {
       var best = @best_of(stance, crews)
-      if peaks.get(stance) == best.score { continue }
+      if @peaks.get(stance) == best.score { continue }
       @climb(stance, moves, edit best)
       while @leap(stance, edit best) or (@keeps_terms and @reshape(stance, edit best)) {
         @climb(stance, moves, edit best)
       }
 
-      peaks[stance] = best.score
+      @peaks[stance] = best.score
       crews.push(best.crew)
     }
 
     if crews.size == known { return }
   }
+}
+
+// Adds the annealed crews, and climbs again wherever one beats a stance's best. They were fitted
+// to a few seasons, so the cheapest is first resized to suit them all.
+fn Search.add_distant_peaks(edit self, edit crews: List<Crew>) {
+  proved require every crew in crews { is_allowed(@simulator.orchard, crew) }
+  claim every crew in crews { is_allowed(@simulator.orchard, crew) }
+
+  annealed = annealed_crews(@simulator)
+  var cheapest = @best_of(:balanced, annealed)
+  @climb(:balanced, resizing_moves(cheapest.crew), edit cheapest)
+  crews.extend(annealed)
+  crews.push(cheapest.crew)
+  @add_peaks(edit crews)
+  crews.retain(crew => is_allowed(@simulator.orchard, crew))
 }
 
 // Cheap fruit that spoils first stands between a crew and dear fruit, so a large change may pay

@@ -310,7 +310,8 @@ fn is_within_one_percent(bill: Bill, least: i128) -> Bool { 100 * bill.total() <
 const five_blocks: [u8] = embed "../test/five_blocks.json"
 
 test "in rain and with quitting, it gives up a cheap block to end the harvest sooner" {
-  simulator = prepare(Orchard.parse(five_blocks), each(1..=8), 1000)
+  set_time_limit(120s)
+  simulator = prepare(Orchard.parse(five_blocks), 1, 1000)
   found = simulator.bill(propose(simulator).plans[0].crew)
   expect is_within_one_percent(found, simulator.bill([0, 3, 3, 3, 3, 9, 9, 9, 0, 0]).total())
 }

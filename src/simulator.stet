@@ -49,7 +49,19 @@ pub fn Simulator.new(
     List.filled_by(count, number => u32(number))
   }
 
-  draws = Draws { seed, numbers }
+  laid_out(orchard, Draws { seed, numbers })
+}
+
+// One batch of its seasons. Each `turn` takes the next, and they start again when they run out.
+pub fn Simulator.few_seasons(self, turn: Size) -> Simulator {
+  claim result.orchard == @orchard
+
+  size = min(@season_count(), lane_count)
+  numbers = List.filled_by(size, at => u32((turn * size + at) % @season_count()))
+  laid_out(@orchard, Draws { seed: @draws.seed, numbers })
+}
+
+fn laid_out(take orchard: Orchard, take draws: Draws) -> Simulator {
   batches: Batches = if fits_f32(orchard) {
     :narrow(lay_out<F32>(orchard, draws))
   } else {
