@@ -16,6 +16,9 @@ None.
 9. A plan that has fewer jobs than `promised_jobs`, in any week, is never recommended.
 10. If `promised_jobs` is left out or is all zeros, the report is exactly what it would be if there
     were no such field.
+11. Every plan that the search proposes keeps to the beds, the terms and the promises.
+12. Each warning is given exactly when its rule says, and once at most.
+13. A warning never changes the report or the exit code.
 
 ## Other rules
 - The recommended plan is the allowed one with the lowest average of lost fruit, wages and hiring
@@ -62,3 +65,7 @@ None.
 - A promise of more jobs than there are beds is refused, since no plan could be recommended. So is a
   `promised_jobs` that's null or empty.
 - Promises needn't keep the terms by themselves. The plan adds jobs to them until it does.
+- A run whose report can't be written in full isn't a refused one. Part of the report may have been
+  read, so its warnings still follow the error.
+- The warning about windows goes by the dates alone. Rain, days off and how unlikely a shift is make
+  no difference, and its first block is the first in the file.
