@@ -6,6 +6,7 @@ import ./orchard { Orchard }
 import ./report
 import ./search
 import ./simulator { SeasonCount }
+import ./warnings { warnings_of }
 
 // Simulates many harvests to tell an orchard how many pickers to hire for each week.
 data Options {
@@ -25,9 +26,15 @@ fn main() -> u8 {
   simulator = search.prepare(orchard, options.seed, options.seasons)
   proposal = search.propose(simulator)
   advice = advise(simulator, orchard.plans + proposal.plans, proposal.bills)
-  io.write_stdout(report.render(orchard, advice, options.seasons)) catch e {
-    return io.report(3, "crew: the output is incomplete: {e}")
+  exit_code = print_report(report.render(orchard, advice, options.seasons))
+  for warning in warnings_of(orchard) {
+    io.print_error("crew: warning: {warning.message(orchard)}")
   }
 
+  exit_code
+}
+
+fn print_report(text: Str) -> u8 {
+  io.write_stdout(text) catch e { return io.report(3, "crew: the output is incomplete: {e}") }
   0
 }

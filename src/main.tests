@@ -49,11 +49,11 @@ test "the whole report for an orchard that can be worked out by hand" with scena
 // The owner's own cases, each an orchard and its report.
 const reports = embed "../test/reports/"
 
-fn expect_report(name: Str, options: Str = "--seasons 3") {
+fn expect_report(name: Str, options: Str = "--seasons 3", stderr: Str = "") {
   files = Map.of(reports, ((path, bytes)) => (Text(path), bytes.utf8_lossy()))
   with_tool(() => {
     expect run_command("- {options}", input: files["{name}.json"])
-      == CommandResult { stdout: files["{name}.txt"] }
+      == CommandResult { stdout: files["{name}.txt"], stderr }
   })
 }
 
@@ -110,6 +110,18 @@ test "nobody is kept through weeks with nothing ripe, if a larger crew later is 
 
 test "a window's one full week is picked by more people, and not its ends too" with scenarios {
   expect_report("one_full_week", options: "")
+}
+
+test "a wrong year gets a warning, and the same report" with scenarios {
+  stderr = "crew: warning: 2 blocks can never be ripe during the harvest, starting with \"Gala\". "
+    + "Check the dates: first_day is 2026-09-07, and the last day is 2026-10-04.\n"
+  expect_report("wrong_year", options: "", stderr: stderr)
+}
+
+test "so does one block that closes the day before the harvest" with scenarios {
+  stderr = "crew: warning: 1 block can never be ripe during the harvest, starting with \"Fuji\". "
+    + "Check the dates: first_day is 2027-09-06, and the last day is 2027-10-03.\n"
+  expect_report("block_too_early", options: "", stderr: stderr)
 }
 
 test "a name can't send codes to the terminal" with scenarios {

@@ -95,6 +95,11 @@ pub fn Orchard.parse(source: [u8]) -> Orchard { json.decode_strict<Orchard>(sour
 
 pub fn Orchard.weeks(self) -> Size { @weather.rain_percent_by_week.size }
 
+// Day 0 is the first day.
+pub fn Orchard.date(self, day: Int) -> time.Date {
+  @first_day.plus_days(day) else panic("an Orchard's weeks all have dates")
+}
+
 pub fn Orchard.promised(self, week: Size) -> Headcount {
   if @promised_jobs is some(jobs) { jobs[week] } else { 0 }
 }

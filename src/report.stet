@@ -149,10 +149,7 @@ fn lay_out(rows: [List<Text>]) -> Text {
 
 fn week_label(orchard: Orchard, week: Int) -> Text { day_label(orchard, 7 * week) }
 
-fn day_label(orchard: Orchard, day: Int) -> Text {
-  date = orchard.first_day.plus_days(day) else panic("an Orchard's weeks all have dates")
-  "{date}"
-}
+fn day_label(orchard: Orchard, day: Int) -> Text { "{orchard.date(day)}" }
 
 fn whole(amount: Money) -> Text { amount.to_int(:half_up).with_commas() }
 

@@ -21,3 +21,27 @@ for seed in 1 2 3 4 5 6 7 8; do
   found=$("$PROGRAM" "$project/test/five_blocks.json" --seed $seed | total '$NF == "recommended"')
   [ "$((100 * found))" -le "$((101 * known))" ]
 done
+
+# A warning comes after the report, and one that can't be written changes nothing.
+expected=$project/test/reports/wrong_year
+"$PROGRAM" "$expected.json" > out 2>&1
+sed '$d' out | diff "$expected.txt" -
+tail -n 1 out | grep -q '^crew: warning: '
+"$PROGRAM" "$expected.json" > out 2> /dev/full
+diff "$expected.txt" out
+"$PROGRAM" "$expected.json" > out 2>&-
+diff "$expected.txt" out
+
+# The same goes for a pipe that has lost its reader.
+mkfifo pipe
+true < pipe &
+exec 3> pipe
+wait
+"$PROGRAM" "$expected.json" > out 2>&3
+diff "$expected.txt" out
+
+# A report that can't be written still has its exit code, and its warning.
+status=0
+"$PROGRAM" "$expected.json" > /dev/full 2> errors || status=$?
+[ "$status" -eq 3 ]
+tail -n 1 errors | grep -q '^crew: warning: '

@@ -1,0 +1,60 @@
+// Spots input that's valid, but likely to be a slip that makes the advice useless.
+import printf
+import time
+import ./orchard { Block, Orchard }
+
+// They're in the order that they're given.
+pub type Warning = never_ripe
+
+pub fn warnings_of(orchard: Orchard) -> List<Warning> {
+  claim result.has(:never_ripe) == any block in orchard.blocks { not can_ripen(orchard, block) }
+
+  // They're in order, so none is given twice.
+  claim every at in 1..result.size { Int(result[at - 1]) < Int(result[at]) }
+
+  var warnings = List<Warning>()
+  if not never_ripe(orchard).is_empty() { warnings.push(:never_ripe) }
+  warnings
+}
+
+// One line, whatever a block is called.
+pub fn Warning.message(self, orchard: Orchard) -> Text {
+  match self {
+    :never_ripe => {
+      blocks = never_ripe(orchard)
+      count = blocks.size.with_noun("block", "blocks")
+      name = printf.replace_control_chars(blocks[0].name)
+      last_day = orchard.date(7 * orchard.weeks() - 1)
+      "{count} can never be ripe during the harvest, starting with \"{name}\". "
+        + "Check the dates: first_day is {orchard.first_day}, and the last day is {last_day}."
+    }
+  }
+}
+
+fn never_ripe(orchard: Orchard) -> List<Block> {
+  orchard.blocks.filter(block => not can_ripen(orchard, block))
+}
+
+// The block's window, moved by so many days, has a day in common with the harvest's weeks.
+spec fn meets_harvest(orchard: Orchard, block: Block, shift: Int) -> Bool {
+  first = time.days_between(orchard.first_day, block.ripe_from) + shift
+  last = time.days_between(orchard.first_day, block.ripe_until) + shift
+  first <= 7 * orchard.weeks() - 1 and last >= 0
+}
+
+fn can_ripen(orchard: Orchard, block: Block) -> Bool {
+  claim result == any shift: Int {
+    shift.abs() <= orchard.weather.shift_days + block.shift_days
+      and meets_harvest(orchard, block, shift)
+  }
+
+  most_shift = orchard.weather.shift_days + block.shift_days
+  first = time.days_between(orchard.first_day, block.ripe_from)
+  last = time.days_between(orchard.first_day, block.ripe_until)
+  reaches = first - most_shift < 7 * orchard.weeks() and last + most_shift >= 0
+  prove if reaches {
+    meets_harvest(orchard, block, (-first).clamp(-most_shift, most_shift))
+  }
+
+  reaches
+}
