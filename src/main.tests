@@ -124,6 +124,13 @@ test "so does one block that closes the day before the harvest" with scenarios {
   expect_report("block_too_early", options: "", stderr: stderr)
 }
 
+test "rain that looks like fractions gets a warning, and is still read as percentages"
+    with scenarios {
+  stderr = "crew: warning: rain_percent_by_week looks like fractions, but is read as percentages: "
+    + "20 means 20%, and 0.2 means 0.2%.\n"
+  expect_report("rain_as_fraction", options: "", stderr: stderr)
+}
+
 test "a name can't send codes to the terminal" with scenarios {
   with_tool(() => {
     scenarios.write_file("in", small_orchard.replace(`"name": "`, `"name": "\u001b[2J`))

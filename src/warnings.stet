@@ -4,16 +4,24 @@ import time
 import ./orchard { Block, Orchard }
 
 // They're in the order that they're given.
-pub type Warning = never_ripe
+pub type Warning = never_ripe | rain_as_fraction
 
 pub fn warnings_of(orchard: Orchard) -> List<Warning> {
   claim result.has(:never_ripe) == any block in orchard.blocks { not can_ripen(orchard, block) }
+  claim result.has(:rain_as_fraction)
+    == ((not any chance in orchard.weather.rain_percent_by_week { chance > 1 })
+      and any chance in orchard.weather.rain_percent_by_week { 0 < chance < 1 })
 
   // They're in order, so none is given twice.
   claim every at in 1..result.size { Int(result[at - 1]) < Int(result[at]) }
 
   var warnings = List<Warning>()
   if not never_ripe(orchard).is_empty() { warnings.push(:never_ripe) }
+  rain = orchard.weather.rain_percent_by_week
+  if rain.all(chance => chance <= 1) and rain.any(chance => 0 < chance < 1) {
+    warnings.push(:rain_as_fraction)
+  }
+
   warnings
 }
 
@@ -28,6 +36,8 @@ pub fn Warning.message(self, orchard: Orchard) -> Text {
       "{count} can never be ripe during the harvest, starting with \"{name}\". "
         + "Check the dates: first_day is {orchard.first_day}, and the last day is {last_day}."
     }
+    :rain_as_fraction => "rain_percent_by_week looks like fractions, but is read as percentages: "
+      + "20 means 20%, and 0.2 means 0.2%."
   }
 }
 

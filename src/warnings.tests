@@ -1,3 +1,4 @@
+import ./orchard { Percent }
 import ./plain
 import ./samples { any_orchard, block, steady }
 import ./season { Season }
@@ -38,4 +39,18 @@ test "it names the first block that's never ripe, on one line, and counts them a
   expect Warning.never_ripe.message(orchard)
     == "2 blocks can never be ripe during the harvest, starting with \"Pink\u{fffd}Lady\u{fffd}\". "
       + "Check the dates: first_day is 2027-09-06, and the last day is 2027-09-19."
+}
+
+fn warnings_for_rain(rain: List<Percent>) -> List<Warning> {
+  var orchard = steady(rain.size, [block(1, 0, 5)])
+  orchard.weather.rain_percent_by_week = rain
+  warnings_of(orchard)
+}
+
+test "rain looks like fractions if some chance is between 0 and 1, and none is above" {
+  expect warnings_for_rain(each([0.1], [0.9], [0, 0.2, 1], [0.1, 0.3])) == [:rain_as_fraction]
+}
+
+test "chances of just 0 and 1, or with any above 1, are taken to be meant" {
+  expect warnings_for_rain(each([0], [1], [0, 1], [0.5, 1.1], [20, 0.2])) == []
 }
