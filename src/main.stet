@@ -18,6 +18,9 @@ data Options {
 Options is cli.Cli { file as "ORCHARD" }
 
 fn main() -> u8 {
+  // Warnings come after the report, so a run that's refused has none.
+  claim before io.print_error(_) { print_report returned _ }
+
   options = cli.read<Options>("crew") catch e { return cli.report(e) }
   orchard = Orchard.parse(io.reader_or_stdin(options.file.path()).read_all()) catch e {
     return io.report(2, "crew: {e}")
@@ -27,7 +30,7 @@ fn main() -> u8 {
   proposal = search.propose(simulator)
   advice = advise(simulator, orchard.plans + proposal.plans, proposal.bills)
   exit_code = print_report(report.render(orchard, advice, options.seasons))
-  for warning in warnings_of(orchard) {
+  for warning in warnings_of(orchard, options.seasons) {
     io.print_error("crew: warning: {warning.message(orchard)}")
   }
 

@@ -39,17 +39,21 @@ test "promised jobs that can't be used are refused by their name" with scenarios
 const small_orchard: [u8] = embed "../test/small.json"
 const small_report: [u8] = embed "../test/small.txt"
 
+const few_seasons = "crew: warning: with --seasons under 100, "
+  + "the bad year, sure hours and sure pay can't be relied on.\n"
+
 test "the whole report for an orchard that can be worked out by hand" with scenarios {
   with_tool(() => {
     scenarios.write_file("in", small_orchard)
-    expect run_command("in --seasons 3") == CommandResult { stdout: small_report.utf8_lossy() }
+    expect run_command("in --seasons 3")
+      == CommandResult { stdout: small_report.utf8_lossy(), stderr: few_seasons }
   })
 }
 
 // The owner's own cases, each an orchard and its report.
 const reports = embed "../test/reports/"
 
-fn expect_report(name: Str, options: Str = "--seasons 3", stderr: Str = "") {
+fn expect_report(name: Str, options: Str = "--seasons 3", stderr: Str = few_seasons) {
   files = Map.of(reports, ((path, bytes)) => (Text(path), bytes.utf8_lossy()))
   with_tool(() => {
     expect run_command("- {options}", input: files["{name}.json"])
@@ -62,7 +66,7 @@ test "the report ends with the recommended plan's offers" with scenarios {
 }
 
 test "rain sets an offer's sure pay apart from its guaranteed and average pay" with scenarios {
-  expect_report("rainy", options: "")
+  expect_report("rainy", options: "", stderr: "")
 }
 
 test "quitting doesn't split a contract, and an empty week counts at the guarantee" with scenarios {
@@ -105,11 +109,11 @@ test "a job keeps a promise even while it's empty" with scenarios {
 
 test "nobody is kept through weeks with nothing ripe, if a larger crew later is cheaper"
     with scenarios {
-  expect_report(each("idle_weeks", "idle_weeks_promised"), options: "")
+  expect_report(each("idle_weeks", "idle_weeks_promised"), options: "", stderr: "")
 }
 
 test "a window's one full week is picked by more people, and not its ends too" with scenarios {
-  expect_report("one_full_week", options: "")
+  expect_report("one_full_week", options: "", stderr: "")
 }
 
 test "a wrong year gets a warning, and the same report" with scenarios {
@@ -129,6 +133,46 @@ test "rain that looks like fractions gets a warning, and is still read as percen
   stderr = "crew: warning: rain_percent_by_week looks like fractions, but is read as percentages: "
     + "20 means 20%, and 0.2 means 0.2%.\n"
   expect_report("rain_as_fraction", options: "", stderr: stderr)
+}
+
+test "99 seasons get a warning" with scenarios {
+  expect_report("few_seasons", options: "--seasons 99")
+}
+
+test "each slip gets its own warning, once and in order" with scenarios {
+  var orchard = Orchard.parse(small_orchard), seasons = 100, words = List<Text>()
+  if each(true, false) {
+    orchard.first_day.year -= 1
+    words.push("first_day")
+  }
+
+  if each(true, false) {
+    orchard.weather.rain_percent_by_week = [0.1, 0.3]
+    words.push("rain_percent_by_week")
+  }
+
+  if each(true, false) {
+    seasons = 99
+    words.push("--seasons")
+  }
+
+  with_tool(() => {
+    result = run_command("- --seasons {seasons}", input: json.encode(orchard))
+    lines = result.stderr.lines()
+    expect result.exit_code == 0 and not result.stdout.contains("warning")
+    expect lines.size == words.size
+    for at, line in lines {
+      expect line.starts_with("crew: warning: ") and line.contains(words[at])
+    }
+  })
+}
+
+test "a run that's refused has no warnings" with scenarios {
+  source = small_orchard.replace("[0, 100]", "[0.1, 0.3]").replace(`"beds": 3`, `"beds": -1`)
+  with_tool(() => {
+    expect run_command("- --seasons 1", input: source)
+      == CommandResult { exit_code: 2, stderr: "crew: \"beds\": must be 0 to 5000\n" }
+  })
 }
 
 test "a name can't send codes to the terminal" with scenarios {

@@ -4,13 +4,16 @@ import time
 import ./orchard { Block, Orchard }
 
 // They're in the order that they're given.
-pub type Warning = never_ripe | rain_as_fraction
+pub type Warning = never_ripe | rain_as_fraction | few_seasons
 
-pub fn warnings_of(orchard: Orchard) -> List<Warning> {
+const reliable_seasons = 100
+
+pub fn warnings_of(orchard: Orchard, season_count: Int) -> List<Warning> {
   claim result.has(:never_ripe) == any block in orchard.blocks { not can_ripen(orchard, block) }
   claim result.has(:rain_as_fraction)
     == ((not any chance in orchard.weather.rain_percent_by_week { chance > 1 })
       and any chance in orchard.weather.rain_percent_by_week { 0 < chance < 1 })
+  claim result.has(:few_seasons) == (season_count < 100)
 
   // They're in order, so none is given twice.
   claim every at in 1..result.size { Int(result[at - 1]) < Int(result[at]) }
@@ -22,6 +25,7 @@ pub fn warnings_of(orchard: Orchard) -> List<Warning> {
     warnings.push(:rain_as_fraction)
   }
 
+  if season_count < reliable_seasons { warnings.push(:few_seasons) }
   warnings
 }
 
@@ -38,6 +42,8 @@ pub fn Warning.message(self, orchard: Orchard) -> Text {
     }
     :rain_as_fraction => "rain_percent_by_week looks like fractions, but is read as percentages: "
       + "20 means 20%, and 0.2 means 0.2%."
+    :few_seasons => "with --seasons under {reliable_seasons}, "
+      + "the bad year, sure hours and sure pay can't be relied on."
   }
 }
 

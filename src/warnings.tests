@@ -12,11 +12,11 @@ test "a window only has to reach one day of the harvest, with all of both shifts
   near = each(block(1, -distance - 9, -distance), block(1, 13 + distance, 22 + distance))
   var orchard = steady(2, [block(1, 0, 13), Block { ..near, shift_days: own_shift }])
   orchard.weather.shift_days = year_shift
-  expect warnings_of(orchard) == if gap == 0 { [] } else { [Warning.never_ripe] }
+  expect warnings_of(orchard, 1000) == if gap == 0 { [] } else { [Warning.never_ripe] }
 }
 
 test "a window can begin before the harvest and end after it" {
-  expect warnings_of(steady(2, [block(1, -400, 400)])) == []
+  expect warnings_of(steady(2, [block(1, -400, 400)]), 1000) == []
 }
 
 test "nothing is ever picked from a block that it calls never ripe" (seed: Int) {
@@ -44,7 +44,7 @@ test "it names the first block that's never ripe, on one line, and counts them a
 fn warnings_for_rain(rain: List<Percent>) -> List<Warning> {
   var orchard = steady(rain.size, [block(1, 0, 5)])
   orchard.weather.rain_percent_by_week = rain
-  warnings_of(orchard)
+  warnings_of(orchard, 1000)
 }
 
 test "rain looks like fractions if some chance is between 0 and 1, and none is above" {
@@ -53,4 +53,10 @@ test "rain looks like fractions if some chance is between 0 and 1, and none is a
 
 test "chances of just 0 and 1, or with any above 1, are taken to be meant" {
   expect warnings_for_rain(each([0], [1], [0, 1], [0.5, 1.1], [20, 0.2])) == []
+}
+
+test "100 seasons are enough" {
+  orchard = steady(1, [block(1, 0, 5)])
+  expect warnings_of(orchard, each(1, 99)) == [:few_seasons]
+  expect warnings_of(orchard, 100) == []
 }
