@@ -58,7 +58,7 @@ type EditKind = resize_run | resize_offer | replace_offer | match_next_week | mo
 // the promises.
 pub fn random_edit(edit rng: random.Rng, crew: Crew, orchard: Orchard) -> Crew {
   week = rng.below(crew.size)
-  jobs = random_jobs(edit rng, orchard.beds)
+  jobs = random_jobs(edit rng, crew, orchard.beds)
   match rng.choice(EditKind.all) else panic("there are kinds of edit") {
     :resize_run => {
       run = random_run(edit rng, crew.size, jobs)
@@ -94,9 +94,11 @@ pub fn random_edit(edit rng: random.Rng, crew: Crew, orchard: Orchard) -> Crew {
   }
 }
 
-// Up to all the beds, or half of them, and so on, so that small edits are common too.
-fn random_jobs(edit rng: random.Rng, beds: Headcount) -> Headcount {
-  most = max(beds >> rng.below(6), 1)
+// Up to the crew's peak, or half of it, and so on, so that small edits are common however many beds
+// are spare. Now and then it goes by the beds, since a far larger crew may pay.
+fn random_jobs(edit rng: random.Rng, crew: Crew, beds: Headcount) -> Headcount {
+  scale = if rng.below(4) == 0 { beds } else { crew.max() else 0 }
+  most = max(scale >> rng.below(5), 1)
   Headcount(rng.between(1, most))
 }
 

@@ -294,9 +294,9 @@ test "on a small orchard with luck and promises, no allowed plan at all is cheap
 
 const idle_weeks: [u8] = embed "../test/reports/idle_weeks.json"
 
-test "it doesn't pay for idle weeks, with fewer beds or a shortest contract either" {
+test "it doesn't pay for idle weeks, with other beds or a shortest contract either" {
   var orchard = Orchard.parse(idle_weeks)
-  orchard.beds = each(38, 45)
+  orchard.beds = each(38, 45, 5000)
   expect balanced_crew(orchard) == [0, 5, 0, 0, 0, 0, 38, 0]
 
   orchard.terms.shortest_contract_weeks = 2
