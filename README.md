@@ -54,6 +54,22 @@ not they're filled. The search adds to them wherever that pays, or the terms cal
 
 It exits with 2 for a wrong option or file, and with 3 if the report can't be written.
 
+## Warnings
+Some slips make a valid run with useless advice. Each gets one line on standard error, which begins
+`crew: warning: `. They come after the report, in this order:
+
+1. **A block can never be ripe.** Its window can't reach any day of the harvest's weeks, even when
+   moved by all of the year's `shift_days` and its own. One day is enough, worked or not. The line
+   names the first such block, counts them, and gives `first_day` and the harvest's last day. Look
+   for a wrong year.
+2. **Rain looks like fractions.** No chance in `rain_percent_by_week` is above 1, and some chance is
+   above 0 and below 1. They're still read as percentages, so write 20 for 20%.
+3. **There are fewer than 100 seasons.** With `--seasons` so low, the bad year, sure hours and sure
+   pay can't be relied on. Don't put them in a job offer.
+
+A warning never changes the report or the exit code, even if it can't be written. A run that's
+refused has none.
+
 ## The orchard file
 Start from [examples/orchard.json](examples/orchard.json). Fields marked * can be left out.
 
@@ -64,15 +80,15 @@ Start from [examples/orchard.json](examples/orchard.json). Fields marked * can b
 | `weather.rain_percent_by_week` | The chance that a day is rained off. Give one for each week of the harvest, up to 52 |
 | `weather.spell_percent`* | The chance that a day carries on the wet or dry spell of the day before |
 | `weather.shift_days`* | How far an early or a late year can move all the windows |
-| `terms.days_per_week`, `hours_per_day` | The most that the crew works |
-| `terms.guaranteed_hours` | The hours that each picker is paid each week, whatever the weather |
+| `terms.days_per_week`, `hours_per_day` | The most that the crew works. Hours are whole numbers |
+| `terms.guaranteed_hours` | The hours that each picker is paid each week, whatever the weather. A whole number |
 | `terms.hourly_wage`, `cost_per_hire`* | What an hour and a new picker cost |
 | `terms.shortest_contract_weeks`* | No contract may be shorter. From 1 to the weeks of the harvest |
 | `terms.most_offers`* | No plan may have more offers. From 1 to 52 |
 | `pickers.starting_bins_per_hour`, `full_bins_per_hour` | A beginner's speed and the top speed, up to 10 |
 | `pickers.days_to_full_speed` | The days of picking that it takes to get from one to the other |
 | `pickers.weekly_quit_percent` | The chance that a picker leaves at the end of a week |
-| `pickers.weeks_to_replace` | How long their job then stays empty |
+| `pickers.weeks_to_replace` | How long their job then stays empty. Planned jobs are filled on time whatever this is, since you recruit for them months ahead |
 | `blocks[].name`, `bins`, `bin_value` | Each block's crop, and what a lost bin costs. Up to 1,000 blocks of a million bins |
 | `blocks[].ripe_from`, `ripe_until` | Its likely window. What's unpicked after the last day spoils, and the block that spoils first is the most urgent |
 | `blocks[].shift_days`* | How far its window can move, on top of the year's shift |
@@ -121,6 +137,10 @@ are about that. The SIMD lanes, which the search goes by, are checked against it
   are the hours that the season paid, that sure pay is as high as it can be, and that sure hours
   match it.
 
+**Proved of the warnings:**
+- Each is chosen exactly when its rule says, once at most and in order.
+- None is printed until the report has been written, or has failed to be.
+
 These proofs end at the figures. It's only tested that each plan is handed its own seasons' results,
 and that the tables print the right figures, dates and marks. No proof rules out a crash.
 
@@ -141,31 +161,41 @@ and that the tables print the right figures, dates and marks. No proof rules out
 - Reading the file, the odds of the draws, how fast pickers learn, turnover, hiring costs, the bad
   year, the other weekly averages, and which hours are the sure ones.
 - That promising no jobs gives the same report as leaving `promised_jobs` out.
-- How good the search's plans are. It climbs from good plans to better ones, by small changes and
-  large ones, so it can miss the cheapest. On 4,500 generated orchards, slower searches saved over
-  1% on about one in ninety, and 7% at most. These figures and those below aren't limits: with no
-  rain, it has recommended a plan at over three times the cost of another ([REVIEWS.md](REVIEWS.md)).
-  It starts from your own plans too, so add any that you think it has missed.
-- How good they are within the terms, where it also moves, merges, drops and replaces whole offers.
-  On 2,040 generated orchards with terms, slower searches saved over 1% on four, and 6.4% at most.
-  On 1,020 of the same kinds without terms, they saved over 1% on 17, and 16% at most.
-- How good they are with promises. On 4,000 generated orchards, half of them with terms, annealing
-  saved over 1% on 9, and 3% at most. On the same ones without promises, it saved over 1% on 40, and
-  6.3% at most.
+- That each warning is printed, with the right words, and leaves the report and the exit code alone.
+- How good the search's plans are. It climbs from good plans to better ones, and tries random
+  changes to find others, so it can miss the cheapest. It starts from your own plans too, so add any
+  that you think it has missed.
+
+### How much the search misses by
+The recommended plan was compared with the cheaper of two slower searches' on 4,200 generated
+orchards, which weren't used to tune it. About half had terms, and a quarter had promises. The dry
+ones had no luck at all, and the others were played for 256 seasons.
+
+| Orchards | Tried | Over 1% could be saved | Most saved, without terms | With terms |
+|-|-:|-:|-:|-:|
+| Dry, 3 to 12 weeks, one or two dear blocks | 1,500 | 0 | 0.2% | 0.3% |
+| Dry, 3 to 12 weeks, up to 7 blocks | 1,500 | 0 | 0.6% | 0.4% |
+| Dry, 13 to 26 weeks, up to 12 blocks | 200 | 1 | 1.0% | 0.6% |
+| Rain, shifts and quitting, 3 to 12 weeks | 1,000 | 0 | 0.2% | 1.0% |
+
+These figures aren't limits. After 12,000 tries at tuning a dry orchard to defeat the search, 21%
+could be saved on one. `lean` and `cautious` are searched for less hard: on 1,200 dry orchards, up
+to 7% could be saved at their own prices.
 
 ## Speed
-On four cores with AVX-512, the example takes 0.07 s. [examples/large.json](examples/large.json) has
-100 blocks, 14 weeks and about 300 pickers. Its 2,000 seasons take about 0.75 s and 21 MB, and
+On four cores with AVX-512, the example takes 0.09 s. [examples/large.json](examples/large.json) has
+100 blocks, 14 weeks and about 300 pickers. Its 2,000 seasons take about 0.85 s and 22 MB, and
 about twice as long with AVX2.
 
 The time grows with the seasons and the cube of the weeks, and less with the crew. A whole year with
-1,000 blocks and 5,000 beds takes 7 s for 64 seasons. Memory grows with the seasons, and is higher
+1,000 blocks and 5,000 beds takes 12 s for 64 seasons. Memory grows with the seasons, and is higher
 if there are thousands of beds or the windows differ greatly in length. For a quicker, rougher
-answer, lower `--seasons`.
+answer, lower `--seasons`. That doesn't shorten the annealing, which takes 0.03 s of the example's
+time and 7 s of that year's.
 
-A term that could rule out a plan adds a second search. The examples then take two to four times as
-long. That whole year takes 30 s and 280 MB, and other years have taken up to ten times as long as
-without terms.
+A term that could rule out a plan adds a second search. With both terms, the examples took about
+half as long again. That whole year takes 30 s and 220 MB, and other years have taken up to ten
+times as long as without terms.
 
 Promises alone add no time. With a term too, a year whose promises jumped about from week to week
 took up to 80 s, or ten times as long as without them.
@@ -183,10 +213,11 @@ rules, and `lanes` is their vector version, with these to help it:
 `simulator` runs them on all cores for `search`, which proposes plans, and for `advice`, which
 chooses one by the `summary` of its `ledger`. `offers` finds a crew's offers, `faults` says whether
 it's allowed, and `pay` what each offer pays. `reshape` is the part of the search that keeps the
-terms, by trying `edits` to the offers. `report` lays out the tables. `diary` and src/proofs/ are
-only for the prover.
+terms, by trying `edits` to the offers, and `annealing` makes random ones to find crews that no
+climb leads to. `report` lays out the tables, and `warnings` spots the slips. `diary` and
+src/proofs/ are only for the prover.
 
 hourly.tests and plain_search.tests keep the season and the search without their tuning, for the
-tests to compare with. The search within the terms is compared with every allowed plan of some small
-orchards instead. A small edit to `lanes` can stop its day from being vectorized, with no warning,
-so time both the large example and one with 5,000 beds afterward.
+tests to compare with. The annealing and the search within the terms are compared with every allowed
+plan of some small orchards instead. A small edit to `lanes` can stop its day from being vectorized,
+with no warning, so time both the large example and one with 5,000 beds afterward.

@@ -1,4 +1,6 @@
 # Reviews
+The search's bug in these two reviews has since been fixed, and the owner has settled their
+questions. README.md says what holds today.
 
 ## 2027-01-07, at 94067f1
 One bug was found, in the search. No figure in a report was found to be wrong.
