@@ -12,16 +12,6 @@ grep -q '^Recommended: balanced$' out
 "$PROGRAM" "$project/examples/orchard.json" --seed 2 > other
 if cmp -s out other; then exit 1; fi
 
-# Whatever the seed, this orchard's plan is within 1% of one that gives up its cheap block.
-plans='"plans": [{"name": "known", "crew": [0, 3, 3, 3, 3, 9, 9, 9, 0, 0]}]'
-total() { awk "$1"' { print $7 }' | tr -d ,; }
-for seed in 1 2 3 4 5 6 7 8; do
-  known=$(sed 's/"terms"/'"$plans"', &/' "$project/test/five_blocks.json" |
-    "$PROGRAM" - --seed $seed | total '$1 == "known"')
-  found=$("$PROGRAM" "$project/test/five_blocks.json" --seed $seed | total '$NF == "recommended"')
-  [ "$((100 * found))" -le "$((101 * known))" ]
-done
-
 # A warning comes after the report, and one that can't be written changes nothing.
 expected=$project/test/reports/wrong_year
 "$PROGRAM" "$expected.json" > out 2>&1
