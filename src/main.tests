@@ -39,104 +39,112 @@ test "promised jobs that can't be used are refused by their name" with scenarios
 const small_orchard: [u8] = embed "../test/small.json"
 const small_report: [u8] = embed "../test/small.txt"
 
-const few_seasons = "crew: warning: with --seasons under 100, "
+const few_seasons_warning = "crew: warning: with --seasons under 100, "
   + "the bad year, sure hours and sure pay can't be relied on.\n"
 
 test "the whole report for an orchard that can be worked out by hand" with scenarios {
   with_tool(() => {
     scenarios.write_file("in", small_orchard)
     expect run_command("in --seasons 3")
-      == CommandResult { stdout: small_report.utf8_lossy(), stderr: few_seasons }
+      == CommandResult { stdout: small_report.utf8_lossy(), stderr: few_seasons_warning }
   })
 }
 
 // The owner's own cases, each an orchard and its report.
 const reports = embed "../test/reports/"
 
-fn expect_report(name: Str, options: Str = "--seasons 3", stderr: Str = few_seasons) {
-  files = Map.of(reports, ((path, bytes)) => (Text(path), bytes.utf8_lossy()))
+fn case_file(name: Str) -> Text {
+  (_, bytes) = reports.first_where(((path, _)) => path == name) else panic("there's no {name}")
+  bytes.utf8_lossy()
+}
+
+fn expect_report(name: Str, options: Str = "", stderr: Str = "") {
   with_tool(() => {
-    expect run_command("- {options}", input: files["{name}.json"])
-      == CommandResult { stdout: files["{name}.txt"], stderr }
+    expect run_command("- {options}", input: case_file("{name}.json"))
+      == CommandResult { stdout: case_file("{name}.txt"), stderr }
   })
 }
 
+fn expect_three_season_report(name: Str) { expect_report(name, "--seasons 3", few_seasons_warning) }
+
 test "the report ends with the recommended plan's offers" with scenarios {
-  expect_report("four_offers")
+  expect_three_season_report("four_offers")
 }
 
 test "rain sets an offer's sure pay apart from its guaranteed and average pay" with scenarios {
-  expect_report("rainy", options: "", stderr: "")
+  expect_report("rainy")
 }
 
 test "quitting doesn't split a contract, and an empty week counts at the guarantee" with scenarios {
-  expect_report("empty_week")
+  expect_three_season_report("empty_week")
 }
 
 test "the search keeps people on when a cheaper plan's jobs are too short" with scenarios {
-  expect_report("shortest_contract")
+  expect_three_season_report("shortest_contract")
 }
 
-test "the search finds the best single offer" with scenarios { expect_report("one_offer") }
+test "the search finds the best single offer" with scenarios {
+  expect_three_season_report("one_offer")
+}
 
 test "a plan is marked with each reason that it isn't allowed" with scenarios {
-  expect_report("both_terms")
+  expect_three_season_report("both_terms")
 }
 
 test "there are no offers if no job is worth the shortest contract" with scenarios {
-  expect_report("nobody")
+  expect_three_season_report("nobody")
 }
 
 test "a cheaper plan that breaks a promise is marked, and passed over" with scenarios {
-  expect_report("promise_broken")
+  expect_three_season_report("promise_broken")
 }
 
 test "promises that the best plan meets exactly, or of no jobs, change nothing" with scenarios {
-  expect_report(each("promise_met", "promise_of_zeros"))
+  expect_three_season_report(each("promise_met", "promise_of_zeros"))
 }
 
 test "promises are kept even if nothing can be picked" with scenarios {
-  expect_report("promise_in_rain")
+  expect_three_season_report("promise_in_rain")
 }
 
 test "a broken promise comes after a plan's other reasons" with scenarios {
-  expect_report("promise_and_terms")
+  expect_three_season_report("promise_and_terms")
 }
 
 test "a job keeps a promise even while it's empty" with scenarios {
-  expect_report("promise_unfilled")
+  expect_three_season_report("promise_unfilled")
 }
 
 test "nobody is kept through weeks with nothing ripe, if a larger crew later is cheaper"
     with scenarios {
-  expect_report(each("idle_weeks", "idle_weeks_promised"), options: "", stderr: "")
+  expect_report(each("idle_weeks", "idle_weeks_promised"))
 }
 
 test "a window's one full week is picked by more people, and not its ends too" with scenarios {
-  expect_report("one_full_week", options: "", stderr: "")
+  expect_report("one_full_week")
 }
 
 test "a wrong year gets a warning, and the same report" with scenarios {
   stderr = "crew: warning: 2 blocks can never be ripe during the harvest, starting with \"Gala\". "
     + "Check the dates: first_day is 2026-09-07, and the last day is 2026-10-04.\n"
-  expect_report("wrong_year", options: "", stderr: stderr)
+  expect_report("wrong_year", stderr: stderr)
 }
 
 test "so does one block that closes the day before the harvest" with scenarios {
   stderr = "crew: warning: 1 block can never be ripe during the harvest, starting with \"Fuji\". "
     + "Check the dates: first_day is 2027-09-06, and the last day is 2027-10-03.\n"
-  expect_report("block_too_early", options: "", stderr: stderr)
+  expect_report("block_too_early", stderr: stderr)
 }
 
 test "rain that looks like fractions gets a warning, and is still read as percentages"
     with scenarios {
   stderr = "crew: warning: rain_percent_by_week looks like fractions, but is read as percentages: "
     + "20 means 20%, and 0.2 means 0.2%.\n"
-  expect_report("rain_as_fraction", options: "", stderr: stderr)
+  expect_report("rain_as_fraction", stderr: stderr)
 }
 
 test "99 seasons get a warning" with scenarios {
-  expect_report("few_seasons", options: "--seasons 99")
+  expect_report("few_seasons", "--seasons 99", few_seasons_warning)
 }
 
 test "each slip gets its own warning, once and in order" with scenarios {
