@@ -16,6 +16,14 @@ test "a file that's missing or wrong is refused" with scenarios {
   })
 }
 
+test "a misspelled field is refused, with the name that was meant" with scenarios {
+  source = case_file("urgency_ties.json").replace("cost_per_hire", "cost_per_hier")
+  with_tool(() => {
+    result = run_command("-", input: source)
+    expect result.exit_code == 2 and result.stdout == "" and result.stderr.contains("cost_per_hire")
+  })
+}
+
 test "a shortest contract that's longer than the harvest is refused" with scenarios {
   source = small_orchard.replace(`"terms": {`, `"terms": { "shortest_contract_weeks": 3,`)
   with_tool(() => {
@@ -67,6 +75,36 @@ fn expect_report(name: Str, options: Str = "", stderr: Str = "") {
 
 fn expect_three_season_report(name: Str) { expect_report(name, "--seasons 3", few_seasons_warning) }
 
+test "of blocks that spoil together, the dearest and then the first listed is picked"
+    with scenarios {
+  expect_report("urgency_ties", "--seasons 100")
+}
+
+test "weeks can start on a Thursday, and a crew that grows again gets beginners" with scenarios {
+  expect_report("thursday_weeks", "--seasons 100")
+}
+
+test "repeated names are numbered, beside all three of the search's plans" with scenarios {
+  expect_report("repeated_names", "--seasons 100")
+}
+
+test "a tie in cost goes to more sure hours, and then to the first plan" with scenarios {
+  expect_report("tied_plans", "--seasons 100")
+}
+
+test "a file can be given by name, and with no beds nobody is hired" with scenarios {
+  with_tool(() => {
+    scenarios.write_file("farm/no beds.json", case_file("no_beds.json"))
+    expect run_command(`"farm/no beds.json" --seed 7`)
+      == CommandResult { stdout: case_file("no_beds.txt") }
+  })
+}
+
+test "a seed always draws the same rain, shifts and quitting" with scenarios {
+  set_time_limit(120s)
+  expect_report("all_the_luck", "--seasons 600 --seed 3")
+}
+
 test "the report ends with the recommended plan's offers" with scenarios {
   expect_three_season_report("four_offers")
 }
@@ -109,6 +147,10 @@ test "promises are kept even if nothing can be picked" with scenarios {
 
 test "a broken promise comes after a plan's other reasons" with scenarios {
   expect_three_season_report("promise_and_terms")
+}
+
+test "a promise that's too short a contract by itself is lengthened" with scenarios {
+  expect_report("promise_too_short", "--seasons 100")
 }
 
 test "a job keeps a promise even while it's empty" with scenarios {

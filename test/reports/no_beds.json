@@ -1,0 +1,14 @@
+{
+  "first_day": "2027-09-06",
+  "beds": 0,
+  "weather": { "rain_percent_by_week": [0, 0] },
+  "terms": { "days_per_week": 5, "hours_per_day": 8, "guaranteed_hours": 20, "hourly_wage": 10, "cost_per_hire": 50 },
+  "pickers": { "starting_bins_per_hour": 1, "full_bins_per_hour": 1, "days_to_full_speed": 1, "weekly_quit_percent": 0, "weeks_to_replace": 0 },
+  "blocks": [
+    { "name": "Gala", "bins": 30, "bin_value": 90.55, "ripe_from": "2027-09-06", "ripe_until": "2027-09-19" },
+    { "name": "Fuji", "bins": 20, "bin_value": 200, "ripe_from": "2027-09-16", "ripe_until": "2027-09-20" }
+  ],
+  "plans": [
+    { "name": "solo", "crew": [1, 1] }
+  ]
+}

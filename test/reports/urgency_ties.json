@@ -1,0 +1,13 @@
+{
+  "first_day": "2027-09-06",
+  "beds": 1,
+  "weather": { "rain_percent_by_week": [0, 0] },
+  "terms": { "days_per_week": 5, "hours_per_day": 8, "guaranteed_hours": 20, "hourly_wage": 10, "cost_per_hire": 50 },
+  "pickers": { "starting_bins_per_hour": 1, "full_bins_per_hour": 1, "days_to_full_speed": 1, "weekly_quit_percent": 0, "weeks_to_replace": 0 },
+  "blocks": [
+    { "name": "Gala", "bins": 25, "bin_value": 100, "ripe_from": "2027-09-06", "ripe_until": "2027-09-10" },
+    { "name": "Empire", "bins": 25, "bin_value": 100, "ripe_from": "2027-09-06", "ripe_until": "2027-09-10" },
+    { "name": "Honeycrisp", "bins": 25, "bin_value": 300, "ripe_from": "2027-09-06", "ripe_until": "2027-09-10" },
+    { "name": "Fuji", "bins": 70, "bin_value": 500, "ripe_from": "2027-09-06", "ripe_until": "2027-09-26" }
+  ]
+}
