@@ -1,7 +1,7 @@
 // Compares the plans, and chooses one.
 import ./faults { is_allowed }
 import ./offers { jobs_in_week, offers_of }
-import ./orchard { Headcount, Orchard, Plan }
+import ./orchard { Crew, Orchard, Plan }
 import ./outcome { Bill }
 import ./pay { Pay }
 import ./simulator { Simulator }
@@ -14,11 +14,7 @@ pub type Advice {
 }
 
 // `search_bills` has what the search went by. Any that's for one of these plans is checked.
-pub fn advise(
-  simulator: Simulator,
-  plans: [Plan],
-  search_bills: Map<List<Headcount>, Bill>,
-) -> Advice {
+pub fn advise(simulator: Simulator, plans: [Plan], search_bills: Map<Crew, Bill>) -> Advice {
   // Each plan is reported, with every bin counted once and the guarantee paid.
   claim result.summaries.size == plans.size
   claim every at, it in result.summaries {

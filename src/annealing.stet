@@ -4,10 +4,8 @@ import parallel
 import random
 import ./edits { random_edit }
 import ./faults { is_allowed }
-import ./orchard { Headcount, Orchard }
+import ./orchard { Crew, Orchard }
 import ./simulator { Simulator }
-
-type Crew = List<Headcount>
 
 // Many short runs miss less often than a few long ones.
 const run_count = 16

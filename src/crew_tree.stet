@@ -1,6 +1,6 @@
 // Works out what several crews have in common, once, so that no batch does the same work twice.
 // Crews that begin alike share those weeks, and crews with the same jobs share their head counts.
-import ./orchard { Headcount }
+import ./orchard { Crew, Headcount }
 
 // Jobs are numbered from the oldest, and are kept as bits, in words of this many.
 pub const word_size = 32
@@ -35,7 +35,7 @@ pub data Piece { strand: Strand, jobs: u32 }
 // What makes two rosters the same. The newest jobs go from `start` to just before `end`.
 type RosterKey { older: u32, start: u16, end: u16, week: u8, opened: u8 }
 
-pub fn CrewTree.new(weeks: Size, crews: [List<Headcount>]) -> CrewTree {
+pub fn CrewTree.new(weeks: Size, crews: [Crew]) -> CrewTree {
   require crews.all(crew => crew.size == weeks)
 
   // Each crew has one branch.
@@ -89,12 +89,7 @@ pub fn CrewTree.new(weeks: Size, crews: [List<Headcount>]) -> CrewTree {
   tree
 }
 
-spec fn follows_on(
-  weeks: Int,
-  crews: [List<Headcount>],
-  branches: [Branch],
-  position: Int,
-) -> Bool {
+spec fn follows_on(weeks: Int, crews: [Crew], branches: [Branch], position: Int) -> Bool {
   branch = branches.get(position) else return false
   if branch.first_week + branch.rosters.size != weeks { return false }
   if position == 0 { return branch.first_week == 0 }

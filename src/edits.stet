@@ -1,9 +1,7 @@
 // The ways to change one of a crew's offers, for the search to weigh.
 import random
 import ./offers { Offer, offers_of }
-import ./orchard { Headcount, Orchard, Terms }
-
-type Crew = List<Headcount>
+import ./orchard { Crew, Headcount, Orchard, Terms }
 
 // Each offer is dropped, started or ended in another week, moved whole, or merged into another.
 // Some of these repeat, and some break the terms, but none breaks a promise that the crew keeps.

@@ -1,4 +1,4 @@
-import ./orchard { max_weeks }
+import ./orchard { Crew, max_weeks }
 import ./samples { block, steady }
 
 // There are 10 beds.
@@ -16,7 +16,7 @@ fn faults(
 
 test "a contract may be as short as the term, and no shorter, wherever it is" {
   expect faults([1, 1, 0, 2, 3, 3], shortest: 2).is_empty()
-  crew: List<Headcount> = each([2, 1, 1, 1], [1, 2, 1, 1], [1, 1, 1, 2], [2, 2, 1, 2])
+  crew: Crew = each([2, 1, 1, 1], [1, 2, 1, 1], [1, 1, 1, 2], [2, 2, 1, 2])
   expect faults(crew, shortest: 2) == [:jobs_too_short]
 }
 
@@ -28,7 +28,7 @@ test "offers are counted by their dates, and not by their sizes or the crew's ch
 
 test "exactly the promised jobs are enough, and one fewer in any week isn't" {
   expect faults([2, 0, 3], promised_jobs: [2, 0, 3]).is_empty()
-  crew: List<Headcount> = each([1, 9, 9], [9, 9, 2], [0, 0, 0])
+  crew: Crew = each([1, 9, 9], [9, 9, 2], [0, 0, 0])
   expect faults(crew, promised_jobs: [2, 0, 3]) == [:breaks_a_promise]
 }
 

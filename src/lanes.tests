@@ -1,14 +1,14 @@
 import sim
 import ./hourly
-import ./orchard { Headcount, Plan, Price, Weather, max_blocks, max_crew, max_weeks }
+import ./orchard { Crew, Headcount, Plan, Price, Weather, max_blocks, max_crew, max_weeks }
 import ./plain
 import ./samples { any_crew, any_large_crews, any_large_orchard, any_orchard, block, steady }
 
-fn with_plans(take orchard: Orchard, crews: [List<Headcount>]) -> Orchard {
+fn with_plans(take orchard: Orchard, crews: [Crew]) -> Orchard {
   Orchard { ..orchard, plans: crews.map(crew => Plan { name: "given", crew }) }
 }
 
-fn expect_plain_results(given: Orchard, crews: [List<Headcount>], seed: Int, season_count: Size) {
+fn expect_plain_results(given: Orchard, crews: [Crew], seed: Int, season_count: Size) {
   orchard = with_plans(given, crews)
   seasons = List.filled_by(season_count, number => Season.draw(orchard, seed, number))
   expected = crews.map(crew => seasons.map(season => hourly.play(orchard, season, crew)))
@@ -17,7 +17,7 @@ fn expect_plain_results(given: Orchard, crews: [List<Headcount>], seed: Int, sea
 }
 
 // The same, for orchards that would take the hourly run too long.
-fn expect_like_plain(given: Orchard, crews: [List<Headcount>], seed: Int, season_count: Size) {
+fn expect_like_plain(given: Orchard, crews: [Crew], seed: Int, season_count: Size) {
   orchard = with_plans(given, crews)
   seasons = List.filled_by(season_count, number => Season.draw(orchard, seed, number))
   expected = crews.map(crew => seasons.map(season => plain.play(orchard, season, crew)))
@@ -52,7 +52,7 @@ test "the lanes match the plain run on any orchard, in a batch of any size" (see
 }
 
 // Each differs from the one before in a run of weeks, and their jobs cross from word to word.
-fn any_similar_crews(weeks: Size) -> List<List<Headcount>> {
+fn any_similar_crews(weeks: Size) -> List<Crew> {
   var crew = List.filled_by(weeks, _ => Headcount(Sim.below(70)))
   List.filled_by(4, _ => {
     first = Sim.below(weeks)

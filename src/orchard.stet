@@ -86,8 +86,10 @@ pub data Block {
   shift_days: Days = 0,
 } where ripe_from <= ripe_until, "ripe_until is before ripe_from"
 
-// A hiring plan: how many jobs there are in each week.
-pub data Plan { name: Text, crew: List<Headcount> }
+// How many jobs there are in each week.
+pub type Crew = List<Headcount>
+
+pub data Plan { name: Text, crew: Crew }
 
 pub fn Plan.beds_needed(self) -> Int { @crew.max() else 0 }
 

@@ -2,7 +2,7 @@
 // same plans, if the orchard has no shortest contract and no limit on its offers.
 import ./annealing { annealed_crews }
 import ./offers { offers_of }
-import ./orchard { Headcount, Plan }
+import ./orchard { Crew, Headcount, Plan }
 import ./outcome { Bill }
 import ./simulator { Simulator }
 
@@ -12,8 +12,6 @@ table Stance | fruit_percent: Int {
   lean       | 50
   cautious   | 200
 }
-
-type Crew = List<Headcount>
 
 type Search { simulator: read Simulator, bills: Map<Crew, Bill> }
 

@@ -4,8 +4,8 @@ import sim
 import tasks
 import time
 import ./orchard {
-  Bins, BinsPerHour, Block, Headcount, Orchard, Percent, Pickers, Price, Terms, Weather, max_blocks,
-  max_crew, max_weeks,
+  Bins, BinsPerHour, Block, Crew, Headcount, Orchard, Percent, Pickers, Price, Terms, Weather,
+  max_blocks, max_crew, max_weeks,
 }
 
 pub const example_source: [u8] = embed "../examples/orchard.json"
@@ -126,7 +126,7 @@ pub fn uneven_orchard(seed: Int, weeks: Size, beds: Headcount) -> Orchard {
   Orchard { ..orchard, promised_jobs: List.filled_by(weeks, _ => Headcount(rng.below(2))) }
 }
 
-pub fn any_crew(orchard: Orchard) -> List<Headcount> {
+pub fn any_crew(orchard: Orchard) -> Crew {
   List.filled_by(orchard.weeks(), _ => Headcount(Sim.below(10)))
 }
 
@@ -193,7 +193,7 @@ pub fn any_large_orchard(for_f32: Bool) -> Orchard {
 }
 
 // Crews like the search's: each differs from the one before in a run of weeks.
-pub fn any_large_crews(orchard: Orchard, count: Size) -> List<List<Headcount>> {
+pub fn any_large_crews(orchard: Orchard, count: Size) -> List<Crew> {
   weeks = orchard.weeks()
   var crew = List.filled(weeks, orchard.beds)
   for edit size in crew {

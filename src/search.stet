@@ -6,7 +6,7 @@ import ./annealing { annealed_crews }
 import ./edits { edits_of, mends_of }
 import ./faults { is_allowed, keeps_promises }
 import ./offers { Offer, offers_of }
-import ./orchard { Headcount, Orchard, Plan }
+import ./orchard { Crew, Headcount, Orchard, Plan }
 import ./outcome { Bill }
 import ./simulator { SeasonCount, Simulator }
 
@@ -16,8 +16,6 @@ table Stance | fruit_percent: Int {
   lean       | 50
   cautious   | 200
 }
-
-pub type Crew = List<Headcount>
 
 type Search {
   simulator: read Simulator,

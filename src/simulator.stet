@@ -6,7 +6,7 @@ import ./crew_tree { CrewTree }
 import ./grouping
 import ./lanes { Batch, Sample }
 import ./ledger { Ledger }
-import ./orchard { Headcount, Orchard }
+import ./orchard { Crew, Headcount, Orchard }
 import ./outcome { Bill }
 import ./plain
 import ./rows { Whole, lane_count }
@@ -39,7 +39,7 @@ pub fn Simulator.new(
   take orchard: Orchard,
   seed: Int,
   count: SeasonCount,
-  likely_crew: List<Headcount>? = none,
+  likely_crew: Crew? = none,
 ) -> Simulator {
   claim result.season_count() == count
 
@@ -78,7 +78,7 @@ fn lay_out<N: Whole>(orchard: Orchard, draws: Draws) -> List<Batch<N>> {
 }
 
 // The batches' tables and their kind of float are chosen for crews of up to `most_jobs`.
-pub fn Simulator.can_play(self, crews: [List<Headcount>]) -> Bool {
+pub fn Simulator.can_play(self, crews: [Crew]) -> Bool {
   most_jobs = @orchard.most_jobs()
   crews.all(crew => crew.all(headcount => headcount <= most_jobs))
 }
@@ -89,7 +89,7 @@ const part_count = 32
 // What all the seasons cost together, for each crew. The search asks this of thousands of plans,
 // which is too many to replay, so only a sample is. That's billed along with the other crews, and
 // shares their weeks.
-pub fn Simulator.bills(self, crews: [List<Headcount>]) -> List<Bill> {
+pub fn Simulator.bills(self, crews: [Crew]) -> List<Bill> {
   require @can_play(crews)
 
   tree = CrewTree(@orchard.weeks(), crews)
@@ -112,7 +112,7 @@ const seasons_per_sample = 1 << 16
 
 // At most one crew's season. The crews seed the choice, so that a search samples all over, and a
 // run that stops does so again.
-fn Simulator.choose_sample(self, crews: [List<Headcount>]) -> Sample? {
+fn Simulator.choose_sample(self, crews: [Crew]) -> Sample? {
   var key = @draws.seed
   for crew in crews {
     for headcount in crew { key = key *% 1_000_003 +% headcount }
@@ -128,7 +128,7 @@ fn Simulator.bill_part(
   self,
   start: Size,
   size: Size,
-  crews: [List<Headcount>],
+  crews: [Crew],
   tree: CrewTree,
   sample: Sample?,
 ) -> List<Bill> {
@@ -158,7 +158,7 @@ const crews_at_once = 8
 
 // How each crew's seasons end. The grower is shown these, so each season is checked against the
 // plain run, which is the code that's proved.
-pub fn Simulator.ledgers(self, crews: [List<Headcount>]) -> List<Ledger> {
+pub fn Simulator.ledgers(self, crews: [Crew]) -> List<Ledger> {
   require @can_play(crews)
   claim are_sound(@orchard, result, crews.size, @season_count())
 
@@ -182,7 +182,7 @@ pub spec fn are_sound(
   }
 }
 
-fn Simulator.ledgers_together(self, crews: [List<Headcount>]) -> List<Ledger> {
+fn Simulator.ledgers_together(self, crews: [Crew]) -> List<Ledger> {
   claim are_sound(@orchard, result, crews.size, @season_count())
 
   trees = crews.map(crew => CrewTree(@orchard.weeks(), [crew]))
@@ -218,7 +218,7 @@ fn Simulator.replay_batches(
   self,
   start: Size,
   end: Size,
-  crews: [List<Headcount>],
+  crews: [Crew],
   trees: [CrewTree],
 ) -> List<Ledger> {
   proved require start <= end

@@ -34,7 +34,7 @@ test "each of many crews gets its own ledger" {
   expect simulator.ledgers(crews).map(it => it.bill) == simulator.bills(crews)
 }
 
-fn expect_plain_bills(orchard: Orchard, crews: [List<Headcount>], seed: Int, count: SeasonCount) {
+fn expect_plain_bills(orchard: Orchard, crews: [Crew], seed: Int, count: SeasonCount) {
   seasons = List.filled_by(count, number => Season.draw(orchard, seed, number))
   expected = crews.map(crew => {
     var sum = Bill {}
@@ -91,7 +91,7 @@ test "samples fall on every crew, batch and lane, and each of them agrees with t
   simulator = Simulator(orchard, 7, 40, likely_crew: orchard.plans[0].crew)
   var found = Set<(Size, Size, Size)>()
   for code in 0..1_000_000 {
-    crews: List<List<Headcount>> = [[code % 1000], [code / 1000]]
+    crews: List<Crew> = [[code % 1000], [code / 1000]]
     if simulator.choose_sample(crews) is some(it) { found.add((it.crew, it.batch, it.lane)) }
   }
 
