@@ -5,10 +5,9 @@
 // order of urgency anywhere: the blocks after the cut are touched only when they're all that's
 // left. So what remains of them is the least, over all mornings so far, of that morning's backlog
 // plus what has ripened of them since. The rest of the backlog is in the blocks before the cut.
-import time
 import ./orchard { Block, Orchard, full_bin }
 import ./rows { Row, Whole, any_lane, lane_count, lesser, row_by, row_of }
-import ./season { Season, Window }
+import ./season { Season, Window, unshifted_window }
 
 pub type Calendar<N: Whole> {
   pub readonly days: List<Day<N>>,  // Days off are left out.
@@ -56,8 +55,9 @@ pub fn fits_f32(orchard: Orchard) -> Bool {
 fn most_ripe_bins(orchard: Orchard) -> Int {
   var changes = List<(Int, Int)>(), ripe = 0, most = 0
   for block in orchard.blocks {
-    opens = time.days_between(orchard.first_day, block.ripe_from) - block.shift_days
-    closes = time.days_between(orchard.first_day, block.ripe_until) + block.shift_days + 1
+    window = unshifted_window(orchard, block)
+    opens = window.first - block.shift_days
+    closes = window.last + block.shift_days + 1
     changes.extend([(opens, block.bins), (closes, -block.bins)])
   }
 

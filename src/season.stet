@@ -8,6 +8,14 @@ import ./orchard { Block, Orchard, Percent, Weather, max_crew }
 // The days on which a block can be picked, including both ends. Day 0 is the orchard's first day.
 pub data Window { first: Int, last: Int }
 
+// The block's window as the grower wrote it.
+pub fn unshifted_window(orchard: Orchard, block: Block) -> Window {
+  Window {
+    first: time.days_between(orchard.first_day, block.ripe_from),
+    last: time.days_between(orchard.first_day, block.ripe_until),
+  }
+}
+
 pub data Season {
   is_rainy: List<Bool>,   // by day
   windows: List<Window>,  // by block
@@ -68,10 +76,8 @@ fn draw_window(edit rng: random.Rng, orchard: Orchard, block: Block, year_shift:
   claim is_likely_window(orchard, block, result)
 
   shift = year_shift + draw_shift(edit rng, block.shift_days)
-  Window {
-    first: time.days_between(orchard.first_day, block.ripe_from) + shift,
-    last: time.days_between(orchard.first_day, block.ripe_until) + shift,
-  }
+  window = unshifted_window(orchard, block)
+  Window { first: window.first + shift, last: window.last + shift }
 }
 
 // Up to `limit` days either way, with small shifts the likeliest.

@@ -2,6 +2,7 @@
 import printf
 import time
 import ./orchard { Block, Orchard }
+import ./season { unshifted_window }
 
 // They're in the order that they're given.
 pub type Warning = never_ripe | rain_as_fraction | few_seasons
@@ -65,11 +66,10 @@ fn can_ripen(orchard: Orchard, block: Block) -> Bool {
   }
 
   most_shift = orchard.weather.shift_days + block.shift_days
-  first = time.days_between(orchard.first_day, block.ripe_from)
-  last = time.days_between(orchard.first_day, block.ripe_until)
-  reaches = first - most_shift < 7 * orchard.weeks() and last + most_shift >= 0
+  window = unshifted_window(orchard, block)
+  reaches = window.first - most_shift < 7 * orchard.weeks() and window.last + most_shift >= 0
   prove if reaches {
-    meets_harvest(orchard, block, (-first).clamp(-most_shift, most_shift))
+    meets_harvest(orchard, block, (-window.first).clamp(-most_shift, most_shift))
   }
 
   reaches
