@@ -81,7 +81,7 @@ fn Merits.new(orchard: Orchard, summary: Summary) -> Merits {
   Merits {
     is_allowed: is_allowed(orchard, summary.plan.crew),
     cost: summary.cost().units,
-    hours: summary.reliable_hours?.units else 0,
+    hours: summary.sure_hours?.units else 0,
   }
 }
 

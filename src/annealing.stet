@@ -17,7 +17,7 @@ const steps_per_week = 6  // in each stage
 pub fn annealed_crews(simulator: Simulator) -> List<Crew> {
   claim every crew in result { is_allowed(simulator.orchard, crew) }
 
-  parallel.filled_by(run_count, run => anneal(simulator.few_seasons(run), seed: run))
+  parallel.filled_by(run_count, run => anneal(simulator.one_batch(run), seed: run))
 }
 
 fn anneal(simulator: Simulator, seed: Int) -> Crew {

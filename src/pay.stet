@@ -5,7 +5,7 @@ import ./ledger { Ledger, WeekLedger }
 import ./offers { Offer }
 import ./orchard { Orchard, Tenths }
 import ./outcome { guaranteed_wage }
-import ./summary { reliable }
+import ./summary { sure_hours_of }
 
 // These are promises, so each is rounded down, once. The pay is in whole units.
 pub data Pay {
@@ -54,7 +54,7 @@ pub fn Pay.new(orchard: Orchard, ledger: Ledger, offer: Offer) -> Pay {
   prove seasons == hours.map(it => Int(it))
   spec least = offer.weeks() * orchard.terms.guaranteed_hours
   prove every it in hours { it >= least }
-  sure_hours = reliable(hours) else panic("there's a season")
+  sure_hours = sure_hours_of(hours) else panic("there's a season")
   prove sure_hours >= least
   proof rarely_less(hours, sure_hours, wage)
   proof mean_is_enough(hours.sum(it => Int(it)), hours.size, least, wage)

@@ -57,14 +57,16 @@ pub fn play(orchard: Orchard, season: Season, crew: [Headcount]) -> Outcome {
   order = season.by_urgency
   var crops = order.map(at => Crop(orchard.blocks[at].bins, season.windows[at]))
   var in_season = InSeason(season), staff = Staff(orchard.pickers, crew.size), weeks = List<Week>()
-  spec var mondays: List<List<Int>> = [picked(crops)]
+  spec var week_starts: List<List<Int>> = [picked(crops)]
   for week, headcount in crew {
     invariant are_in_order(orchard, season, crops) and in_season.suits(crops)
     invariant have_pace(orchard, staff.intakes)
-    invariant weeks.size == week and mondays.size == week + 1 and mondays[week] == picked(crops)
-    invariant every bins in mondays[0] { bins == 0 }
+    invariant weeks.size == week
+      and week_starts.size == week + 1
+      and week_starts[week] == picked(crops)
+    invariant every bins in week_starts[0] { bins == 0 }
     invariant every number, it in weeks {
-      is_fair_week(orchard, season, number, it, mondays[number], mondays[number + 1])
+      is_fair_week(orchard, season, number, it, week_starts[number], week_starts[number + 1])
     }
 
     invariant every it in crops {
@@ -76,7 +78,7 @@ pub fn play(orchard: Orchard, season: Season, crew: [Headcount]) -> Outcome {
       play_week(orchard, season, week, edit staff.intakes[..week + 1], edit in_season, edit crops)
     )
     staff.replace_leavers(orchard.pickers, season, week)
-    spec mondays = mondays + [picked(crops)]
+    spec week_starts = week_starts + [picked(crops)]
   }
 
   var blocks = List.filled(order.size, Tally {})
@@ -87,7 +89,7 @@ pub fn play(orchard: Orchard, season: Season, crew: [Headcount]) -> Outcome {
   }
 
   outcome = Outcome { blocks, weeks }
-  spec whole = Diary { mornings: mondays }
+  spec whole = Diary { mornings: week_starts }
   prove whole.mornings[outcome.weeks.size]
     == season.by_urgency.map(at => outcome.blocks.get(at)?.picked else 0)
   outcome
@@ -120,31 +122,31 @@ fn play_week(
   picked_before = crops[first..in_season.end].sum(it => it.tally.picked)
   pickers = intakes.sum(it => Int(it.pickers))
   var worked_hours: Size = 0, part_bin: Size = 0
-  spec monday = crops
+  spec at_start = crops
   spec var mornings: List<List<Int>> = [picked(crops)]
   for weekday in 0..7 {
     invariant are_in_order(orchard, season, crops) and in_season.suits(crops)
     invariant first <= in_season.start and in_season.covers(crops, 7 * week + weekday, 7 * week + 6)
     invariant have_pace(orchard, intakes) and pickers == headcount_of(intakes)
     invariant part_bin < full_bin
-    invariant (picked(crops).sum() - picked(monday).sum()) * full_bin + part_bin
+    invariant (picked(crops).sum() - picked(at_start).sum()) * full_bin + part_bin
       <= pickers * orchard.pickers.full_pace() * worked_hours
     invariant worked_hours
       <= orchard.terms.hours_per_day * dry_workdays(orchard, season, 7 * week, 7 * week + weekday)
     invariant every at, it in crops {
-      it.tally.spoiled == monday[at].tally.spoiled
-        and it.window == monday[at].window
-        and it.tally.on_tree <= monday[at].tally.on_tree
-        and (first <= at < in_season.end or it == monday[at])
+      it.tally.spoiled == at_start[at].tally.spoiled
+        and it.window == at_start[at].window
+        and it.tally.on_tree <= at_start[at].tally.on_tree
+        and (first <= at < in_season.end or it == at_start[at])
     }
 
     invariant every at, it in crops {
-      it.tally.picked == monday[at].tally.picked
+      it.tally.picked == at_start[at].tally.picked
         or has_dry_workday(orchard, season, it.window, 7 * week + 7)
     }
 
     invariant mornings.size == weekday + 1
-      and mornings[0] == picked(monday)
+      and mornings[0] == picked(at_start)
       and mornings[weekday] == picked(crops)
     invariant every done in 0..weekday {
       is_fair_day(orchard, season, 7 * week + done, pickers, mornings[done], mornings[done + 1])
@@ -164,13 +166,13 @@ fn play_week(
     spec mornings = mornings + [picked(crops)]
   }
 
-  spec sunday = crops
+  spec after_picking = crops
 
   // Nothing is picked after its last day, so the week's spoiling can wait until now.
   end_day(edit crops[first..in_season.end], 7 * week + 6)
-  prove picked(crops) == picked(sunday)
-  prove crops[..first] == monday[..first] and crops[in_season.end..] == monday[in_season.end..]
-  proof picked_within(monday, crops, first, in_season.end)
+  prove picked(crops) == picked(after_picking)
+  prove crops[..first] == at_start[..first] and crops[in_season.end..] == at_start[in_season.end..]
+  proof picked_within(at_start, crops, first, in_season.end)
   spec days = Diary { mornings }
   prove days.mornings[7] == picked(crops)
 

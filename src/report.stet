@@ -63,7 +63,7 @@ fn plan_table(orchard: Orchard, advice: Advice, names: [Text]) -> Text {
       row.push(whole(amount))
     }
 
-    row.push(or_dash(it.reliable_hours))
+    row.push(or_dash(it.sure_hours))
     if advice.recommended == at { row.push("recommended") }
     faults = faults_of(orchard, it.plan.crew)
     if not faults.is_empty() { row.push(faults.map(fault => fault.label).join(", ")) }
@@ -100,7 +100,7 @@ fn week_table(orchard: Orchard, best: Summary) -> Text {
       "{week.hires}",
       "{week.bins_picked}",
       or_dash(week.worked_hours),
-      or_dash(week.reliable_hours),
+      or_dash(week.sure_hours),
     ])
   }
 

@@ -53,7 +53,7 @@ pub fn Simulator.new(
 }
 
 // One batch of its seasons. Each `turn` takes the next, and they start again when they run out.
-pub fn Simulator.few_seasons(self, turn: Size) -> Simulator {
+pub fn Simulator.one_batch(self, turn: Size) -> Simulator {
   claim result.orchard == @orchard
 
   size = min(@season_count(), lane_count)

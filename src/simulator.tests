@@ -104,14 +104,14 @@ test "samples fall on every crew, batch and lane, and each of them agrees with t
   }
 }
 
-test "a few seasons at a time are the simulator's own, in turn" {
+test "one batch at a time, the seasons are the simulator's own, in turn" {
   orchard = samples.example()
   crew = orchard.plans[0].crew
   simulator = Simulator(orchard, 7, 2 * lane_count, likely_crew: crew)
   var sum = Bill {}
-  for turn in [2, 3] { sum.add(simulator.few_seasons(turn).bills([crew])[0]) }
+  for turn in [2, 3] { sum.add(simulator.one_batch(turn).bills([crew])[0]) }
   expect [sum] == simulator.bills([crew])
 
   short = Simulator(orchard, 7, 3)
-  expect short.few_seasons(5).bills([crew]) == short.bills([crew])
+  expect short.one_batch(5).bills([crew]) == short.bills([crew])
 }

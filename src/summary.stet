@@ -15,7 +15,7 @@ pub data Summary {
   wages: Money,
   hiring: Money,
   bad_year_cost: Money,
-  reliable_hours: Tenths?,  // a picker's weekly paid hours, or none if nobody is hired
+  sure_hours: Tenths?,  // a picker's weekly paid hours, or none if nobody is hired
   blocks: List<BlockSummary>,
   weeks: List<WeekSummary>,
 }
@@ -28,7 +28,7 @@ pub data WeekSummary {
   hires: Tenths,
   bins_picked: Tenths,
   worked_hours: Tenths?,
-  reliable_hours: Int?,
+  sure_hours: Int?,
 }
 
 pub fn Summary.cost(self) -> Money { @lost_fruit + @wages + @hiring }
@@ -46,9 +46,9 @@ pub spec fn Summary.pays_the_guarantee(self, orchard: Orchard) -> Bool {
   guarantee = orchard.terms.guaranteed_hours
   twentieths = @weeks.sum(week => 2 * week.pickers.units - 1)
   20 * (@wages.units + 1) >= twentieths * guaranteed_wage(orchard)
-    and (if @reliable_hours is some(hours) { hours.units >= 10 * guarantee })
+    and (if @sure_hours is some(hours) { hours.units >= 10 * guarantee })
     and every week in @weeks {
-      if week.reliable_hours is some(hours) { hours >= guarantee }
+      if week.sure_hours is some(hours) { hours >= guarantee }
     }
 }
 
@@ -117,7 +117,7 @@ pub fn Summary.new(orchard: Orchard, plan: Plan, ledger: Ledger) -> Summary {
     wages,
     hiring: mean_money(ledger.bill.hiring, count),
     bad_year_cost: Money.units(past_worst_tenth(costs) else panic("there's a season")),
-    reliable_hours: reliable(ledger.weekly_hours).map(tenths => Tenths.units(tenths)),
+    sure_hours: sure_hours_of(ledger.weekly_hours).map(tenths => Tenths.units(tenths)),
     blocks: List.filled_by(orchard.blocks.size, at => {
       summarize_block(orchard.blocks[at].bins, ledger.blocks[at], count)
     }),
@@ -125,7 +125,7 @@ pub fn Summary.new(orchard: Orchard, plan: Plan, ledger: Ledger) -> Summary {
   }
 }
 
-pub fn reliable(take hours: List<u32>) -> Int? {
+pub fn sure_hours_of(take hours: List<u32>) -> Int? {
   claim if result is some(found) {
     any it in old hours { it == found }
   }
@@ -171,7 +171,7 @@ fn summarize_block(bins: Bins, sum: Tally, season_count: Size) -> BlockSummary {
 
 fn summarize_week(week: WeekLedger, season_count: Size) -> WeekSummary {
   claim shows_pickers(result, week, season_count)
-  claim if result.reliable_hours is some(hours) {
+  claim if result.sure_hours is some(hours) {
     any it in week.paid_hours { it == hours }
   }
 
@@ -184,6 +184,6 @@ fn summarize_week(week: WeekLedger, season_count: Size) -> WeekSummary {
     hires: mean(week.hires, season_count),
     bins_picked: mean(week.bins_picked, season_count),
     worked_hours: if staffed == 0 { none } else { mean(week.worked_hours, staffed) },
-    reliable_hours: past_worst_tenth(hours.last_items(staffed)).map(it => Int(it)),
+    sure_hours: past_worst_tenth(hours.last_items(staffed)).map(it => Int(it)),
   }
 }

@@ -41,12 +41,12 @@ test "losses that are too small to show in any block still add up in the bins lo
   expect summary.lost_bins == 40 and summary.lost_fruit == 4000
 }
 
-test "nine seasons in ten reach the reliable hours, and stay within the bad year's cost" {
+test "nine seasons in ten reach the sure hours, and stay within the bad year's cost" {
   summary = summarize(List.filled_by(20, number => {
     Outcome { blocks: [Tally { picked: 10 }], weeks: [week(1, 21 + number * 7 % 20)] }
   }))
 
-  expect summary.reliable_hours == 23 and summary.weeks[0].reliable_hours == 23
+  expect summary.sure_hours == 23 and summary.weeks[0].sure_hours == 23
   expect summary.bad_year_cost == 387
 }
 
@@ -56,8 +56,8 @@ test "a season's weekly hours are weighted by pickers, and rounded down" {
 
 test "with nobody hired, there are no hours to count on" {
   summary = summarize([Outcome { blocks: [Tally { spoiled: 10 }], weeks: [week(0, 0)] }])
-  expect summary.wages == 0 and summary.reliable_hours is none
-  expect summary.weeks[0].reliable_hours is none and summary.weeks[0].worked_hours is none
+  expect summary.wages == 0 and summary.sure_hours is none
+  expect summary.weeks[0].sure_hours is none and summary.weeks[0].worked_hours is none
 }
 
 test "a week's hours leave out the seasons in which none of its jobs is filled" {
@@ -66,5 +66,5 @@ test "a week's hours leave out the seasons in which none of its jobs is filled" 
     Outcome { blocks: [Tally { spoiled: 10 }], weeks: [staffed] }
   }))
 
-  expect summary.weeks[0].reliable_hours == 24 and summary.weeks[0].worked_hours == 31
+  expect summary.weeks[0].sure_hours == 24 and summary.weeks[0].worked_hours == 31
 }

@@ -7,7 +7,7 @@ import ./season { unshifted_window }
 // They're in the order that they're given.
 pub type Warning = never_ripe | rain_as_fraction | few_seasons
 
-const reliable_seasons = 100
+const enough_seasons = 100
 
 pub fn warnings_of(orchard: Orchard, season_count: Int) -> List<Warning> {
   claim result.has(:never_ripe) == any block in orchard.blocks { not can_ripen(orchard, block) }
@@ -26,7 +26,7 @@ pub fn warnings_of(orchard: Orchard, season_count: Int) -> List<Warning> {
     warnings.push(:rain_as_fraction)
   }
 
-  if season_count < reliable_seasons { warnings.push(:few_seasons) }
+  if season_count < enough_seasons { warnings.push(:few_seasons) }
   warnings
 }
 
@@ -43,7 +43,7 @@ pub fn Warning.message(self, orchard: Orchard) -> Text {
     }
     :rain_as_fraction => "rain_percent_by_week looks like fractions, but is read as percentages: "
       + "20 means 20%, and 0.2 means 0.2%."
-    :few_seasons => "with --seasons under {reliable_seasons}, "
+    :few_seasons => "with --seasons under {enough_seasons}, "
       + "the bad year, sure hours and sure pay can't be relied on."
   }
 }
