@@ -50,7 +50,7 @@ test "crews that are billed together get the plain run's bills, over many batche
   set_time_limit(120s)
   var orchard = any_orchard()
   orchard.beds += 1
-  expect_plain_bills(orchard, any_large_crews(orchard, 4), seed, part_count * lane_count + 20)
+  expect_plain_bills(orchard, any_large_crews(orchard, 4), seed, billing_parts * lane_count + 20)
 }
 
 test "the lanes that it chooses give the plain run's bills, up to the file's limits" (seed: Int) {
