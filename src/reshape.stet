@@ -34,7 +34,7 @@ fn Search.reshape(edit self, stance: Stance, edit best: Best) -> Bool {
 
   orchard = @simulator.orchard
   var crews = edits_of(best.crew, orchard)
-  for move in all_runs(best.crew.size) {
+  for move in run_moves(best.crew.size) {
     for step in [Int(orchard.beds), first_step(best.crew), 1] {
       crews.push(move.apply(best.crew, step, orchard))
     }
@@ -93,19 +93,4 @@ fn Search.shortlist(edit self, stance: Stance, crews: [Crew]) -> List<Crew> {
   }
 
   chosen
-}
-
-// More or fewer jobs in each offer, and jobs that go from any offer to any other.
-fn resizing_moves(crew: Crew) -> List<Move> {
-  offers = offers_of(crew)
-  var moves = List<Move>()
-  for at, offer in offers {
-    for sign in [-1, 1] {
-      run = Move { kind: :run, first: offer.first, last: offer.last, sign }
-      moves.push(run)
-      for other in offers[at + 1..] { moves.push(Move { ..run, kind: :trade(other) }) }
-    }
-  }
-
-  moves
 }

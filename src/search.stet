@@ -3,9 +3,10 @@
 part reshape
 
 import ./annealing { annealed_crews }
+import ./changes/moves { Move, all_moves, resizing_moves, run_moves }
 import ./edits { edits_of, mends_of }
 import ./faults { is_allowed, keeps_promises }
-import ./offers { Offer, offers_of }
+import ./offers { offers_of }
 import ./orchard { Crew, Headcount, Orchard, Plan }
 import ./outcome { Bill }
 import ./simulator { SeasonCount, Simulator }
@@ -186,10 +187,10 @@ fn Search.leap(edit self, stance: Stance, edit best: Best) -> Bool {
   proved require @admits(best.crew)
   claim @admits(best.crew)
 
-  runs = all_runs(best.crew.size)
+  moves = run_moves(best.crew.size)
   var step: Int = @simulator.orchard.beds
   while step > first_step(best.crew) {
-    if not @try_moves(stance, runs, step, edit best).is_empty() { return true }
+    if not @try_moves(stance, moves, step, edit best).is_empty() { return true }
     step /= 2
   }
 
@@ -252,44 +253,10 @@ fn Search.crews_ahead(self, moves: [Move], step: Int, from: Crew) -> List<Crew> 
   var crews = List<Crew>()
   for at, move in moves {
     if crews.size == max_lookahead { break }
-    if crews.size >= min_lookahead and move.first != moves[at - 1].first { break }
+    if crews.size >= min_lookahead and move.run.first != moves[at - 1].run.first { break }
     crew = move.apply(from, step, @simulator.orchard)
     if not @is_billed(crew) and @may_try(crew) { crews.push(crew) }
   }
 
   crews
 }
-
-// A run has more or fewer jobs from its first week to its last, since a hire may only pay if they
-// stay. A shift moves jobs between those two weeks, and a trade between the run and an offer's
-// weeks. `sign` is the change in the first: 1 or -1.
-type Move { kind: MoveKind, first: Size, last: Size, sign: Int }
-type MoveKind = run | shift | trade(Offer)
-
-fn Move.apply(self, crew: Crew, step: Int, orchard: Orchard) -> Crew {
-  List.filled_by(crew.size, week => {
-    direction = match @kind {
-      :run => Int(@first <= week <= @last)
-      :shift => Int(week == @first) - Int(week == @last)
-      :trade(offer) => Int(@first <= week <= @last) - Int(offer.covers(week))
-    }
-
-    orchard.bounded(week, crew[week] + step * @sign * direction)
-  })
-}
-
-fn all_moves(weeks: Size) -> List<Move> {
-  var moves = List<Move>()
-  for first in 0..weeks {
-    for last in first..weeks {
-      for sign in [-1, 1] {
-        moves.push(Move { kind: :run, first, last, sign })
-        if first < last { moves.push(Move { kind: :shift, first, last, sign }) }
-      }
-    }
-  }
-
-  moves
-}
-
-fn all_runs(weeks: Size) -> List<Move> { all_moves(weeks).filter(move => move.kind is :run) }
