@@ -2,7 +2,7 @@
 // just enough, so this changes a crew at random, and at first accepts changes that cost more.
 import parallel
 import random
-import ./edits { random_edit }
+import ./changes/random_edits { random_edit }
 import ./faults { is_allowed }
 import ./orchard { Crew, Orchard }
 import ./simulator { Simulator }

@@ -4,7 +4,7 @@ part reshape
 
 import ./annealing { annealed_crews }
 import ./changes/moves { Move, all_moves, resizing_moves, run_moves }
-import ./edits { edits_of, mends_of }
+import ./changes/offer_edits { edits_of, mends_of }
 import ./faults { is_allowed, keeps_promises }
 import ./offers { offers_of }
 import ./orchard { Crew, Headcount, Orchard, Plan }

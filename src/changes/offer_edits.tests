@@ -1,5 +1,6 @@
-import ./faults { is_allowed }
-import ./samples { any_crew, any_orchard_with_terms, block, steady, with_any_promises }
+import ../faults { is_allowed }
+import ../orchard { Headcount }
+import ../samples { any_crew, any_orchard_with_terms, block, steady, with_any_promises }
 
 fn edits(crew: Crew, beds: Headcount, promised_jobs: Crew? = none) -> List<Crew> {
   edits_of(crew, Orchard { ..steady(crew.size, [block(10, 0, 5)]), beds, promised_jobs })
@@ -44,19 +45,4 @@ test "a crew can be mended for as long as it breaks a term, and no longer" (choi
   }
 
   expect mends_of(orchard, crew).is_empty()
-}
-
-test "random edits, one after another, keep to the beds and the promises" (seed: Int) {
-  orchard = with_any_promises(any_orchard_with_terms())
-  var rng = random.new(seed), crew = List.filled(orchard.weeks(), orchard.beds)
-  for _ in 0..50 {
-    crew = random_edit(edit rng, crew, orchard)
-    for week in 0..orchard.weeks() { expect orchard.promised(week) <= crew[week] <= orchard.beds }
-  }
-}
-
-test "one random edit can give a week's work to fewer people in the next" {
-  orchard = steady(2, [block(10, 0, 5)])
-  var rng = random.new(1)
-  expect List.filled_by(1000, _ => random_edit(edit rng, [5, 4], orchard)).has([0, 6])
 }
