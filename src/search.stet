@@ -1,6 +1,6 @@
-// Finds good hiring plans by hill climbing, from level crews and from annealed ones. It only
-// proposes them: advice.stet does the choosing.
-part reshape
+// Finds good hiring plans by hill climbing, in the three stages of `propose`. It only proposes
+// them: advice.stet does the choosing.
+part within_terms
 
 import ./annealing { annealed_crews }
 import ./changes/moves { Move, all_moves, resizing_moves, run_moves }
@@ -18,10 +18,14 @@ table Stance | fruit_percent: Int {
   cautious   | 200
 }
 
+// What a search keeps its crews within. The terms are the shortest contract and the most offers.
+type Limits = beds_and_promises | terms_too
+
+// A search's limits never change, since a peak within some limits needn't be one within others.
 type Search {
   simulator: read Simulator,
-  bills: Map<List<u16>, Bill>,
-  keeps_terms: Bool = false,          // At first only the beds and the promises limit it.
+  limits: Limits,
+  bills: Map<List<u16>, Bill> = Map(),
   peaks: Map<Stance, Score> = Map(),  // where each stance's last climb ended
 }
 
@@ -33,7 +37,13 @@ spec fn fits(crew: [Headcount], orchard: Orchard) -> Bool {
 }
 
 spec fn Search.admits(self, crew: [Headcount]) -> Bool {
-  fits(crew, @simulator.orchard) and (not @keeps_terms or is_allowed(@simulator.orchard, crew))
+  fits(crew, @simulator.orchard)
+    and (@limits is :beds_and_promises or is_allowed(@simulator.orchard, crew))
+}
+
+// Every move keeps to the beds and the promises, so only the terms can rule its crew out.
+fn Search.may_try(self, crew: Crew) -> Bool {
+  @limits is :beds_and_promises or is_allowed(@simulator.orchard, crew)
 }
 
 pub data Proposal {
@@ -47,12 +57,28 @@ pub fn propose(simulator: Simulator) -> Proposal {
   claim result.plans.size > 0
     or any plan in simulator.orchard.plans { is_allowed(simulator.orchard, plan.crew) }
 
+  // 1. Climb, with no regard to the terms.
+  var search = Search { simulator, limits: :beds_and_promises }
+  var crews = search.starting_crews()
+  search.climb_to_peaks(edit crews)
+  first_crews = crews
+
+  // 2. Climb again within the terms, if they could rule out a crew. Only the bills carry over.
+  if simulator.orchard.limits_offers() {
+    search = Search { simulator, limits: :terms_too, bills: take search.bills }
+    crews = search.starts_within_terms(first_crews)
+    search.climb_to_peaks(edit crews)
+  }
+
+  // 3. Anneal, and climb again wherever an annealed crew beats a stance's peak.
+  crews.append(search.annealed_starts())
+  search.climb_to_peaks(edit crews)
+
+  // This drops nothing, since stage 2 is only skipped if every crew that fits is allowed. It's here
+  // because the claims above would otherwise need a proof of that.
+  allowed = crews.filter(crew => is_allowed(simulator.orchard, crew))
   given = simulator.orchard.plans
-  var search = Search { simulator, bills: Map() }, plans = List<Plan>()
-  var starts = search.starting_crews()
-  search.add_peaks(edit starts)
-  var allowed = search.allowed_peaks(starts)
-  search.add_distant_peaks(edit allowed)
+  var plans = List<Plan>()
   for stance in Stance.all {
     crew = search.best_of(stance, allowed).crew
     if given.all(plan => plan.crew != crew) and plans.all(plan => plan.crew != crew) {
@@ -60,7 +86,8 @@ pub fn propose(simulator: Simulator) -> Proposal {
     }
   }
 
-  Proposal { plans, bills: Map.of(starts + allowed, crew => (crew, search.bills[packed(crew)])) }
+  bills = Map.of(first_crews + allowed, crew => (crew, search.bills[packed(crew)]))
+  Proposal { plans, bills }
 }
 
 const trial_seasons = 64
@@ -73,7 +100,7 @@ pub fn prepare(orchard: Orchard, seed: Int, count: SeasonCount) -> Simulator {
   if count < 8 * trial_seasons { return Simulator(orchard, seed, count) }
 
   trial = Simulator(orchard, seed, trial_seasons)
-  var search = Search { simulator: trial, bills: Map() }
+  var search = Search { simulator: trial, limits: :beds_and_promises }
   var best = search.best_of(:lean, search.starting_crews())
   search.climb(:lean, all_moves(orchard.weeks()), edit best, most_sweeps: 2)
 
@@ -97,6 +124,18 @@ fn Search.starting_crews(self) -> List<Crew> {
     if level == 0 { return crews }
     level /= 2
   }
+}
+
+// The annealed crews. They were fitted to a few seasons, so the cheapest is also resized to suit
+// them all.
+fn Search.annealed_starts(edit self) -> List<Crew> {
+  claim every crew in result { @admits(crew) }
+
+  var crews = annealed_crews(@simulator)
+  var cheapest = @best_of(:balanced, crews)
+  @climb(:balanced, resizing_moves(cheapest.crew), edit cheapest)
+  crews.push(cheapest.crew)
+  crews
 }
 
 // Lower is better. At the same cost, fewer jobs mean more hours for each picker.
@@ -142,8 +181,9 @@ fn Search.best_of(edit self, stance: Stance, crews: [Crew]) -> Best {
   best
 }
 
-// Adds each stance's best crew. A stance starts again if another finds a crew that beats its own.
-fn Search.add_peaks(edit self, edit crews: List<Crew>) {
+// Each stance climbs from its best of the crews, and adds the peak that it reaches. It only climbs
+// again, in this call or a later one, once some crew beats that peak.
+fn Search.climb_to_peaks(edit self, edit crews: List<Crew>) {
   proved require every crew in crews { @admits(crew) }
   claim every crew in crews { @admits(crew) }
 
@@ -154,7 +194,7 @@ fn Search.add_peaks(edit self, edit crews: List<Crew>) {
       var best = @best_of(stance, crews)
       if @peaks.get(stance) == best.score { continue }
       @climb(stance, moves, edit best)
-      while @leap(stance, edit best) or (@keeps_terms and @reshape(stance, edit best)) {
+      while @leap(stance, edit best) or (@limits is :terms_too and @reshape(stance, edit best)) {
         @climb(stance, moves, edit best)
       }
 
@@ -164,21 +204,6 @@ fn Search.add_peaks(edit self, edit crews: List<Crew>) {
 
     if crews.size == known { return }
   }
-}
-
-// Adds the annealed crews, and climbs again wherever one beats a stance's best. They were fitted
-// to a few seasons, so the cheapest is first resized to suit them all.
-fn Search.add_distant_peaks(edit self, edit crews: List<Crew>) {
-  proved require every crew in crews { is_allowed(@simulator.orchard, crew) }
-  claim every crew in crews { is_allowed(@simulator.orchard, crew) }
-
-  annealed = annealed_crews(@simulator)
-  var cheapest = @best_of(:balanced, annealed)
-  @climb(:balanced, resizing_moves(cheapest.crew), edit cheapest)
-  crews.extend(annealed)
-  crews.push(cheapest.crew)
-  @add_peaks(edit crews)
-  crews.retain(crew => is_allowed(@simulator.orchard, crew))
 }
 
 // Cheap fruit that spoils first stands between a crew and dear fruit, so a large change may pay

@@ -2,28 +2,19 @@
 // offers as well.
 part of search
 
-// The crews that are allowed. If the terms could rule any out, it searches again within them, and
-// adds each stance's best.
-fn Search.allowed_peaks(edit self, crews: [Crew]) -> List<Crew> {
+// Those of `crews` that are allowed, and for each stance any better one that mending and resizing
+// lead to.
+fn Search.starts_within_terms(edit self, crews: [Crew]) -> List<Crew> {
+  proved require @limits is :terms_too
   claim every crew in result { is_allowed(@simulator.orchard, crew) }
 
-  orchard = @simulator.orchard
-  var allowed = crews.filter(crew => is_allowed(orchard, crew))
-  if not orchard.limits_offers() { return allowed }
-
-  @keeps_terms = true
-  @peaks.clear()
+  var allowed = crews.filter(crew => is_allowed(@simulator.orchard, crew))
   for stance in Stance.all {
     var best = @best_of(stance, allowed)
     if @try_crews(stance, @mended(stance, crews), edit best) { allowed.push(best.crew) }
   }
 
-  @add_peaks(edit allowed)
   allowed
-}
-
-fn Search.may_try(self, crew: Crew) -> Bool {
-  not @keeps_terms or is_allowed(@simulator.orchard, crew)
 }
 
 // Tries other dates for the offers, and says if any helped. A run of jobs may make one offer too
