@@ -1,10 +1,10 @@
 import sim
-import time
 import ./orchard { Block, Price }
 import ./plain_search
 import ./samples {
   any_crew, any_orchard, any_orchard_with_terms, block, steady, uneven_orchard, with_any_promises,
 }
+import ./season { unshifted_window }
 
 fn Simulator.bill(self, crew: Crew) -> Bill { @bills([crew])[0] }
 
@@ -36,20 +36,6 @@ test "of crews that cost the same, it proposes the smallest" {
   var orchard = steady(1, [block(120, 0, 6)])
   orchard.plans.push(Plan { name: "five for 24 hours", crew: [5] })
   expect propose(Simulator(orchard, 1, 1)).plans == [Plan { name: "balanced", crew: [3] }]
-}
-
-test "on a small orchard with luck in it, no plan at all is cheaper" {
-  var orchard = samples.example()
-  orchard.beds = 6
-  orchard.plans.clear()
-  orchard.weather.rain_percent_by_week.truncate(3)
-  for edit it in orchard.blocks { it.bins /= 16 }
-  simulator = Simulator(orchard, 1, 16)
-  found = simulator.bill(propose(simulator).plans[0].crew).total()
-  for code in 0..7 * 7 * 7 {
-    crew: Crew = [code / 49, code / 7 % 7, code % 7]
-    expect simulator.bill(crew).total() >= found
-  }
 }
 
 // In some weeks, worthless fruit has to be picked before the rest. A picker fills 40 bins for 400,
@@ -90,14 +76,14 @@ test "no other plan is cheaper than a stance's own, at its price of fruit" (seed
   }
 }
 
-test "there's always a plan that fits, and the search's never lose to the grower's" (seed: Int) {
-  var orchard = any_orchard()
+test "there's always an allowed plan, and the search's never lose to the grower's" (seed: Int) {
+  var orchard = if each(true, false) { any_orchard_with_terms() } else { any_orchard() }
   given = Plan { name: "given", crew: any_crew(orchard) }
   orchard.plans.push(given)
   simulator = Simulator(orchard, seed, 2)
   plans = propose(simulator).plans
-  expect plans.all(plan => plan.beds_needed() <= orchard.beds)
-  if given.beds_needed() > orchard.beds {
+  expect plans.all(plan => plan.beds_needed() <= orchard.beds and is_allowed(orchard, plan.crew))
+  if not is_allowed(orchard, given.crew) {
     expect plans.size > 0
   } else if plans.first_where(plan => plan.name == "balanced") is some(balanced) {
     expect (simulator.bill(balanced.crew).total(), balanced.crew.sum())
@@ -152,20 +138,6 @@ test "it keeps people through a lull, or starts them early, to make a contract l
   expect balanced_crew(needing([0, 0, 0, 0, 3], shortest: 2)) == [0, 0, 0, 3, 3]
 }
 
-test "its plans are allowed, and never lose to an allowed one of the grower's" (seed: Int) {
-  var orchard = any_orchard_with_terms()
-  given = Plan { name: "given", crew: any_crew(orchard) }
-  orchard.plans.push(given)
-  simulator = Simulator(orchard, seed, 2)
-  plans = propose(simulator).plans
-  expect plans.all(plan => is_allowed(orchard, plan.crew))
-  if not is_allowed(orchard, given.crew) {
-    expect plans.size > 0
-  } else if plans.first_where(plan => plan.name == "balanced") is some(balanced) {
-    expect simulator.bill(balanced.crew).total() <= simulator.bill(given.crew).total()
-  }
-}
-
 test "terms that its best plan already keeps cost nothing" (seed: Int) {
   var orchard = any_orchard(most_weeks: 6)
   simulator = Simulator(orchard, seed, 2)
@@ -204,47 +176,6 @@ test "it gives up one offer to make room for a better one" {
   expect balanced_crew(needing([3, 5, 5, 0, 5, 0, 5], most_offers: 3)) == [5, 5, 5, 0, 5, 0, 5]
 }
 
-// Every crew that fits the beds.
-fn all_crews(weeks: Size, beds: Int) -> List<Crew> {
-  List.filled_by((beds + 1).pow(weeks), code => {
-    List.filled_by(weeks, week => Headcount(code / (beds + 1).pow(week) % (beds + 1)))
-  })
-}
-
-fn expect_cheapest_allowed(orchard: Orchard, season_count: SeasonCount) {
-  simulator = Simulator(orchard, 1, season_count)
-  crews = all_crews(orchard.weeks(), orchard.beds).filter(crew => is_allowed(orchard, crew))
-  expect simulator.bills(crews).map(bill => bill.total()).min()
-    == simulator.bill(propose(simulator).plans[0].crew).total()
-}
-
-test "whatever four weeks need, no allowed plan at all is cheaper" {
-  set_time_limit(120s)
-  (shortest, most_offers) = each((1, 1), (1, 2), (2, 1), (2, 52), (3, 2))
-  for needs in all_crews(4, 2)[1..] {
-    var orchard = needing(needs.map(size => Int(size) * size), shortest, most_offers)
-    orchard.beds = 4
-    expect_cheapest_allowed(orchard, 1)
-  }
-}
-
-fn small_example() -> Orchard {
-  var orchard = samples.example()
-  orchard.beds = 4
-  orchard.plans.clear()
-  orchard.weather.rain_percent_by_week.truncate(5)
-  for edit it in orchard.blocks { it.bins /= 12 }
-  orchard.terms.cost_per_hire = 50
-  orchard
-}
-
-test "on a small orchard with luck in it, no allowed plan at all is cheaper" {
-  var orchard = small_example()
-  orchard.terms.shortest_contract_weeks = each(1, 3, 4, 5)
-  orchard.terms.most_offers = each(1, 2, 3)
-  expect_cheapest_allowed(orchard, 16)
-}
-
 fn promising(promised_jobs: Crew, take orchard: Orchard) -> Orchard {
   Orchard { ..orchard, promised_jobs }
 }
@@ -274,24 +205,6 @@ test "it joins the promises that are cheapest to join" {
     == [9, 0, 0, 0, 0, 9, 9, 9, 9]
 }
 
-test "whatever four weeks are promised, no allowed plan at all is cheaper" {
-  set_time_limit(120s)
-  (shortest, most_offers) = each((1, 52), (1, 1), (1, 2), (2, 52), (3, 2))
-  for sizes in all_crews(4, 2)[1..] {
-    var orchard = needing([0, 3, 0, 2], shortest, most_offers)
-    orchard.beds = 4
-    expect_cheapest_allowed(promising(sizes.map(size => Headcount(size * size)), orchard), 1)
-  }
-}
-
-test "on a small orchard with luck and promises, no allowed plan at all is cheaper" {
-  var orchard = small_example()
-  orchard.terms.shortest_contract_weeks = each(1, 3)
-  orchard.terms.most_offers = each(1, 2, 52)
-  promised_jobs: Crew = each([3, 3, 3, 3, 2], [4, 0, 1, 0, 3], [0, 0, 0, 0, 4])
-  expect_cheapest_allowed(promising(promised_jobs, orchard), 16)
-}
-
 const idle_weeks: [u8] = embed "../test/reports/idle_weeks.json"
 
 test "it doesn't pay for idle weeks, with other beds or a shortest contract either" {
@@ -305,43 +218,115 @@ test "it doesn't pay for idle weeks, with other beds or a shortest contract eith
     <= simulator.bill([0, 5, 5, 0, 0, 0, 30, 30]).total()
 }
 
-fn is_within_one_percent(bill: Bill, least: i128) -> Bool { 100 * bill.total() <= 101 * least }
-
 const five_blocks: [u8] = embed "../test/five_blocks.json"
 
 test "in rain and with quitting, it gives up a cheap block to end the harvest sooner" {
   set_time_limit(120s)
   simulator = prepare(Orchard.parse(five_blocks), 1, 1000)
-  found = simulator.bill(propose(simulator).plans[0].crew)
-  expect is_within_one_percent(found, simulator.bill([0, 3, 3, 3, 3, 9, 9, 9, 0, 0]).total())
+  found = simulator.bill(propose(simulator).plans[0].crew).total()
+  expect 100 * found <= 101 * simulator.bill([0, 3, 3, 3, 3, 9, 9, 9, 0, 0]).total()
 }
 
-fn expect_no_far_cheaper(orchard: Orchard, crews: [Crew]) {
-  simulator = Simulator(orchard, 1, 4)
-  found = simulator.bill(propose(simulator).plans[0].crew)
-  allowed = crews.filter(crew => is_allowed(orchard, crew))
-  for bill in simulator.bills(allowed) { expect is_within_one_percent(found, bill.total()) }
+// Every crew that fits the beds.
+fn all_crews(weeks: Size, beds: Int) -> List<Crew> {
+  List.filled_by((beds + 1).pow(weeks), code => {
+    List.filled_by(weeks, week => Headcount(code / (beds + 1).pow(week) % (beds + 1)))
+  })
+}
+
+// The search's first plan is allowed, and costs at most so many percent more than any allowed crew.
+// It goes by all the crews that fit the beds, unless it's given `rivals`.
+fn expect_cheapest(
+  orchard: Orchard,
+  seasons: SeasonCount,
+  within_percent: Int = 0,
+  rivals: List<Crew>? = none,
+) {
+  simulator = Simulator(orchard, 1, seasons)
+  found = propose(simulator).plans[0].crew
+  expect is_allowed(orchard, found)
+
+  cost = simulator.bill(found).total()
+  crews = rivals else all_crews(orchard.weeks(), orchard.beds)
+  for bill in simulator.bills(crews.filter(crew => is_allowed(orchard, crew))) {
+    expect 100 * cost <= (100 + within_percent) * bill.total()
+  }
+}
+
+test "whatever four weeks need, no allowed plan at all is cheaper" {
+  set_time_limit(120s)
+  (shortest, most_offers) = each((1, 1), (1, 2), (2, 1), (2, 52), (3, 2))
+  for needs in all_crews(4, 2)[1..] {
+    var orchard = needing(needs.map(size => Int(size) * size), shortest, most_offers)
+    orchard.beds = 4
+    expect_cheapest(orchard, seasons: 1)
+  }
+}
+
+// The example's first weeks, with a share of its crop and so few beds that every crew can be tried.
+fn small_example(
+  weeks: Size = 5,
+  beds: Headcount = 4,
+  crop_divisor: Int = 12,
+  cost_per_hire: Price = 50,
+) -> Orchard {
+  var orchard = samples.example()
+  orchard.beds = beds
+  orchard.plans.clear()
+  orchard.weather.rain_percent_by_week.truncate(weeks)
+  for edit it in orchard.blocks { it.bins /= crop_divisor }
+  orchard.terms.cost_per_hire = cost_per_hire
+  orchard
+}
+
+test "on a small orchard with luck in it, no plan at all is cheaper" {
+  expect_cheapest(
+    small_example(weeks: 3, beds: 6, crop_divisor: 16, cost_per_hire: 600),
+    seasons: 16,
+  )
+}
+
+test "on a small orchard with luck and terms, no allowed plan at all is cheaper" {
+  var orchard = small_example()
+  orchard.terms.shortest_contract_weeks = each(1, 3, 4, 5)
+  orchard.terms.most_offers = each(1, 2, 3)
+  expect_cheapest(orchard, seasons: 16)
+}
+
+test "whatever four weeks are promised, no allowed plan at all is cheaper" {
+  set_time_limit(120s)
+  (shortest, most_offers) = each((1, 52), (1, 1), (1, 2), (2, 52), (3, 2))
+  for sizes in all_crews(4, 2)[1..] {
+    var orchard = needing([0, 3, 0, 2], shortest, most_offers)
+    orchard.beds = 4
+    expect_cheapest(promising(sizes.map(size => Headcount(size * size)), orchard), seasons: 1)
+  }
+}
+
+test "on a small orchard with luck and promises, no allowed plan at all is cheaper" {
+  var orchard = small_example()
+  orchard.terms.shortest_contract_weeks = each(1, 3)
+  orchard.terms.most_offers = each(1, 2, 52)
+  promised_jobs: Crew = each([3, 3, 3, 3, 2], [4, 0, 1, 0, 3], [0, 0, 0, 0, 4])
+  expect_cheapest(promising(promised_jobs, orchard), seasons: 16)
 }
 
 test "however the windows cut across a short harvest, no allowed plan saves over 1%" {
   set_time_limit(120s)
   (weeks, beds) = each((3, 15), (4, 6))
-  expect_no_far_cheaper(uneven_orchard(each(0..100), weeks, beds), all_crews(weeks, beds))
+  expect_cheapest(uneven_orchard(each(0..100), weeks, beds), seasons: 4, within_percent: 1)
 }
 
 test "in a longer harvest, no plan that hires only for ripe fruit saves over 1%" {
   set_time_limit(120s)
   orchard = uneven_orchard(each(0..100), weeks: 8, beds: 4)
+  windows = orchard.blocks.map(it => unshifted_window(orchard, it))
   var crews: List<Crew> = [[]]
   for week in 0..orchard.weeks() {
-    has_fruit = orchard.blocks.any(it => {
-      time.days_between(orchard.first_day, it.ripe_from) < 7 * week + 5
-        and time.days_between(orchard.first_day, it.ripe_until) >= 7 * week
-    })
-
+    has_fruit = windows.any(it => it.first < 7 * week + 5 and it.last >= 7 * week)
     sizes = if has_fruit { all_crews(1, orchard.beds) } else { [[orchard.promised(week)]] }
     crews = crews.flat_map(crew => sizes.map(size => crew + size))
   }
 
-  expect_no_far_cheaper(orchard, crews)
+  expect_cheapest(orchard, seasons: 4, within_percent: 1, rivals: crews)
 }
