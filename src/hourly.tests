@@ -1,5 +1,5 @@
-// The plain run without its tuning: a picker at a time and an hour at a time, over all blocks.
-// Both plain.stet and the lanes are tested against it.
+// The hourly model: the plain run without its tuning, a picker at a time and an hour at a time,
+// over all blocks. Both plain.stet and the lanes are tested against it.
 import ./crop { Tally }
 import ./orchard { Bins, Headcount, Orchard, Pickers, full_bin }
 import ./outcome { Outcome, Week }

@@ -8,19 +8,17 @@ fn with_plans(take orchard: Orchard, crews: [Crew]) -> Orchard {
   Orchard { ..orchard, plans: crews.map(crew => Plan { name: "given", crew }) }
 }
 
-fn expect_plain_results(given: Orchard, crews: [Crew], seed: Int, season_count: Size) {
-  orchard = with_plans(given, crews)
-  seasons = List.filled_by(season_count, number => Season.draw(orchard, seed, number))
-  expected = crews.map(crew => seasons.map(season => hourly.play(orchard, season, crew)))
-  expect_results<F64>(orchard, seasons, expected)
-  if calendar.fits_f32(orchard) { expect_results<F32>(orchard, seasons, expected) }
-}
+// The hourly model is the simpler, but it would take too long on a large orchard.
+type Reference = hourly_model | plain_run
 
-// The same, for orchards that would take the hourly run too long.
-fn expect_like_plain(given: Orchard, crews: [Crew], seed: Int, season_count: Size) {
+fn expect_like(reference: Reference, given: Orchard, crews: [Crew], seed: Int, season_count: Size) {
   orchard = with_plans(given, crews)
   seasons = List.filled_by(season_count, number => Season.draw(orchard, seed, number))
-  expected = crews.map(crew => seasons.map(season => plain.play(orchard, season, crew)))
+  expected = crews.map(crew => seasons.map(season => match reference {
+    :hourly_model => hourly.play(orchard, season, crew)
+    :plain_run => plain.play(orchard, season, crew)
+  }))
+
   expect_results<F64>(orchard, seasons, expected)
   if calendar.fits_f32(orchard) { expect_results<F32>(orchard, seasons, expected) }
 }
@@ -41,14 +39,14 @@ fn expect_results<N: Whole>(orchard: Orchard, seasons: [Season], by_plan: [List<
   }
 }
 
-test "the lanes match the plain run on the example" {
+test "the lanes match the hourly model on the example" {
   orchard = samples.example()
-  expect_plain_results(orchard, orchard.plans.map(plan => plan.crew), 1, lane_count)
+  expect_like(:hourly_model, orchard, orchard.plans.map(plan => plan.crew), 1, lane_count)
 }
 
-test "the lanes match the plain run on any orchard, in a batch of any size" (seed: Int) {
+test "the lanes match the hourly model on any orchard, in a batch of any size" (seed: Int) {
   orchard = any_orchard()
-  expect_plain_results(orchard, [any_crew(orchard)], seed, 1 + Sim.below(lane_count))
+  expect_like(:hourly_model, orchard, [any_crew(orchard)], seed, 1 + Sim.below(lane_count))
 }
 
 // Each differs from the one before in a run of weeks, and their jobs cross from word to word.
@@ -64,45 +62,45 @@ fn any_similar_crews(weeks: Size) -> List<Crew> {
 
 test "crews that share weeks and jobs get their own results, over a long harvest" (seed: Int) {
   orchard = any_orchard(most_weeks: 10, most_blocks: 30)
-  expect_plain_results(orchard, any_similar_crews(orchard.weeks()), seed, 2)
+  expect_like(:hourly_model, orchard, any_similar_crews(orchard.weeks()), seed, 2)
 }
 
 test "the lanes match the plain run on orchards up to the file's limits" (seed: Int) {
   set_time_limit(120s)
   orchard = any_large_orchard(for_f32: false)
-  expect_like_plain(orchard, any_large_crews(orchard, 3), seed, 2)
+  expect_like(:plain_run, orchard, any_large_crews(orchard, 3), seed, 2)
 }
 
 test "the lanes match the plain run on orchards up to an F32's limits" (seed: Int) {
   set_time_limit(120s)
   orchard = any_large_orchard(for_f32: true)
-  expect_like_plain(orchard, any_large_crews(orchard, 3), seed, 2)
+  expect_like(:plain_run, orchard, any_large_crews(orchard, 3), seed, 2)
 }
 
-test "the lanes match the plain run when pickers are still learning after many weeks" {
+test "the lanes match the hourly model when pickers are still learning after many weeks" {
   var orchard = samples.example()
   orchard.pickers.days_to_full_speed = each(25, 365)
   orchard.pickers.weekly_quit_percent = 20
   orchard.pickers.weeks_to_replace = each(0, 1, 3)
-  expect_plain_results(orchard, orchard.plans.map(plan => plan.crew), 1, 2)
+  expect_like(:hourly_model, orchard, orchard.plans.map(plan => plan.crew), 1, 2)
 }
 
-test "the lanes match the plain run when beginners learn on all seven days of a week" {
+test "the lanes match the hourly model when beginners learn on all seven days of a week" {
   var orchard = steady(3, [block(9000, 0, 30)])
   orchard.terms.days_per_week = 7
   orchard.pickers.full_bins_per_hour = 3
   orchard.pickers.days_to_full_speed = 17
-  expect_plain_results(orchard, [[2, 3, 3]], 1, 1)
+  expect_like(:hourly_model, orchard, [[2, 3, 3]], 1, 1)
 }
 
-test "the lanes match the plain run when beginners start at no speed, or never gain any" {
+test "the lanes match the hourly model when beginners start at no speed, or never gain any" {
   var orchard = samples.example()
   orchard.pickers.starting_bins_per_hour = 0
   orchard.pickers.full_bins_per_hour = each(0, 0.9)
-  expect_plain_results(orchard, [[0, 1, 1, 1, 0, 9, 9, 30, 0, 2]], 1, lane_count)
+  expect_like(:hourly_model, orchard, [[0, 1, 1, 1, 0, 9, 9, 30, 0, 2]], 1, lane_count)
 }
 
-test "the lanes match the plain run when long and short windows nest, and fruit spoils" (
+test "the lanes match the hourly model when long and short windows nest, and fruit spoils" (
   seed: Int,
 ) {
   var orchard = steady(3, List.filled_by(12, _ => {
@@ -111,7 +109,7 @@ test "the lanes match the plain run when long and short windows nest, and fruit 
   }))
 
   orchard.weather = Weather { rain_percent_by_week: [20, 40, 30], shift_days: 3 }
-  expect_plain_results(orchard, [any_crew(orchard)], seed, 4)
+  expect_like(:hourly_model, orchard, [any_crew(orchard)], seed, 4)
 }
 
 test "an F32 is used up to the most ripe bins that its tables hold, and no further" {
@@ -120,7 +118,7 @@ test "an F32 is used up to the most ripe bins that its tables hold, and no furth
   expect calendar.fits_f32(orchard)
   orchard.blocks[1].shift_days = 1
   expect calendar.fits_f32(orchard) == (extra == 0)
-  expect_plain_results(orchard, [[0, 3], [900, 1]], 1, 8)
+  expect_like(:hourly_model, orchard, [[0, 3], [900, 1]], 1, 8)
 }
 
 test "an F32 is used up to the most work in a day that it rounds rightly, and no further" {
@@ -130,7 +128,7 @@ test "an F32 is used up to the most work in a day that it rounds rightly, and no
   orchard.pickers.starting_bins_per_hour = 9.856
   orchard.beds = each(37, 38)
   expect calendar.fits_f32(orchard) == (orchard.beds == 37)
-  expect_plain_results(orchard, [[37, 37]], 1, 1)
+  expect_like(:hourly_model, orchard, [[37, 37]], 1, 1)
 }
 
 test "up to that limit, work is rounded down to whole bins exactly" {
@@ -184,7 +182,13 @@ fn idle_year(beds: Headcount, guaranteed_hours: Int) -> Orchard {
 test "an F32 is used up to the most paid hours that it holds, and no further" {
   orchard = idle_year(each(960, 961), each(167, 168))
   expect calendar.fits_f32(orchard) == (orchard.beds == 960)
-  expect_like_plain(orchard, [List.filled(52, orchard.beds), List.filled(52, 959)], 1, lane_count)
+  expect_like(
+    :plain_run,
+    orchard,
+    [List.filled(52, orchard.beds), List.filled(52, 959)],
+    1,
+    lane_count,
+  )
 }
 
 test "a grower's plan with more jobs than beds counts toward those limits" {
@@ -226,7 +230,7 @@ test "nothing wraps with the largest and fastest crew on the longest day" {
   orchard.terms.hours_per_day = 24
   orchard.pickers.full_bins_per_hour = 10
   orchard.pickers.starting_bins_per_hour = 10
-  expect_plain_results(orchard, [[5000]], 1, 1)
+  expect_like(:hourly_model, orchard, [[5000]], 1, 1)
 }
 
 test "a lane works and picks only when a ripe block has a dry working day" (seed: Int) {

@@ -1,4 +1,4 @@
-// Seasons that are small enough to work out by hand, and others against the hourly run.
+// Seasons that are small enough to work out by hand, and others against the hourly model.
 import sim
 import ./crop { Tally }
 import ./hourly
@@ -66,7 +66,7 @@ test "a smaller crew ends the newest jobs, and a larger one hires afresh" {
     == [(1, 50), (1, 75 + 50), (0, 90), (1, 90 + 50)]
 }
 
-test "it matches the hourly run on the example" {
+test "it matches the hourly model on the example" {
   orchard = samples.example()
   season = Season.draw(orchard, 1, each(0..8))
   for plan in orchard.plans {
@@ -74,14 +74,14 @@ test "it matches the hourly run on the example" {
   }
 }
 
-test "it matches the hourly run on any orchard" (seed: Int) {
+test "it matches the hourly model on any orchard" (seed: Int) {
   orchard = any_orchard(most_weeks: 8, most_blocks: 20)
   season = Season.draw(orchard, seed, 0)
   crew = List.filled_by(orchard.weeks(), _ => Headcount(Sim.below(sim.one_of([3, 10, 140]))))
   expect play(orchard, season, crew) == hourly.play(orchard, season, crew)
 }
 
-test "it matches the hourly run on orchards up to the file's limits" (seed: Int) {
+test "it matches the hourly model on orchards up to the file's limits" (seed: Int) {
   set_time_limit(120s)
   orchard = any_large_orchard(for_f32: false)
   season = Season.draw(orchard, seed, 0)
