@@ -11,7 +11,7 @@ test "a week with no jobs ends every contract, and hiring nobody makes no offers
   expect offers_of([0, 0]).is_empty()
 }
 
-// Follows each job through the weeks, as the ticket words it.
+// Follows each job through the weeks. Each unbroken run of them is a contract.
 fn offers_job_by_job(crew: [Headcount]) -> List<Offer> {
   var contracts = Map<(Size, Size), Int>()
   for job in 1..=(crew.max() else 0) {

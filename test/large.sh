@@ -1,6 +1,5 @@
 #!/bin/sh
-# Runs the built program on the large example. large.txt is the report from before any tuning, but
-# for its bins lost, which have been corrected since, and its offers, which came later.
+# Runs the built program on the large example: as it is, with both terms, and with promises too.
 set -eu
 project=$(dirname "$0")/..
 

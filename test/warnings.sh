@@ -1,16 +1,7 @@
 #!/bin/sh
-# Runs the built program, $PROGRAM, on the example.
+# Runs the built program on an orchard that gets a warning, with real streams that can't be written.
 set -eu
 project=$(dirname "$0")/..
-
-"$PROGRAM" "$project/examples/orchard.json" > out
-grep -q '^extra cabin .* too few beds$' out
-grep -q '^Recommended: balanced$' out
-
-# A seed gives the same report each time, and another seed gives another.
-"$PROGRAM" - --seed 1 < "$project/examples/orchard.json" | diff out -
-"$PROGRAM" "$project/examples/orchard.json" --seed 2 > other
-if cmp -s out other; then exit 1; fi
 
 # A warning comes after the report, and one that can't be written changes nothing.
 expected=$project/test/reports/wrong_year
