@@ -36,7 +36,7 @@ These are the ones that neither SPEC.md nor README.md gives.
 
 ### Jobs and offers
 - When a crew shrinks the newest jobs end, filled or not, and when it grows again they go to
-  beginners. Contracts follow the jobs in the same way.
+  beginners. So for contracts, each week's jobs are numbered from the oldest.
 - A job that waits for a replacement still needs a bed, and doesn't split its contract.
 - A contract that's ended by the harvest's last week can be too short, like any other.
 - A season's hours for an offer are the sum of its weeks' paid hours, and a week in which no job is
@@ -48,7 +48,7 @@ These are the ones that neither SPEC.md nor README.md gives.
   listed.
 - A plan that the search finds is left out if it's the same as one that's already listed.
 - A plan with the name of an earlier one, apart from case, is shown with a number: `balanced (2)`.
-- A plan that isn't allowed has each of its marks, in the order that README.md lists them.
+- A plan's marks are printed in the order that README.md lists them.
 - Each amount is printed rounded to a whole unit, so a total can differ from the sum of its columns
   by one.
 - The bins lost are rounded once, so they can differ from the sum of the blocks' rounded figures.
