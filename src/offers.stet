@@ -8,8 +8,6 @@ pub data Offer { first: Size, last: Size, jobs: Headcount }
 
 pub fn Offer.weeks(self) -> Int { @last - @first + 1 }
 
-pub fn Offer.covers(self, week: Int) -> Bool { @first <= week <= @last }
-
 // Each week's jobs are numbered from 1, and a contract is one job's unbroken run of weeks.
 pub spec fn is_contract(crew: [Headcount], job: Int, first: Int, last: Int) -> Bool {
   job >= 1

@@ -168,7 +168,10 @@ fn all_moves(weeks: Size) -> List<Move> {
 
 // More or fewer jobs in each offer, and jobs that go from it to each later one.
 fn offer_moves(crew: Crew) -> List<Move> {
-  runs = offers_of(crew).map(offer => List.filled_by(crew.size, week => Int(offer.covers(week))))
+  runs = offers_of(crew).map(offer => {
+    List.filled_by(crew.size, week => Int(offer.first <= week <= offer.last))
+  })
+
   var moves = List<Move>()
   for at, run in runs {
     for sign in [-1, 1] {
